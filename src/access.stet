@@ -1,0 +1,60 @@
+// Who is calling, and which rows they may reach. The whole team shares one quarry, so anyone who is
+// signed in reads all of it. A table that only a lead may change takes a Lead to get for writing.
+
+import json { Json }
+import keys
+import sql { Row }
+import server/auth
+import server/http { SignedIn, Staff }
+import server/tables
+
+// ## Callers
+
+pub type Member = SignedIn<Text>
+pub type Lead = Staff<Text>
+
+// In order of rank, since the library knows a role by its number.
+pub type Role = excavator | lead
+pub Role is Json
+pub Role is Row
+
+// The first migration adds this account, which is a lead.
+const admin_id: Str = "1"
+
+data TokenOwner is Row { id: Int, role: Role }
+
+// The admin's token is a setting. Every other is stored, as its hash.
+pub fn sign_in(request: http.SignInRequest, admin_token: keys.Key) -> auth.SignIn<Text> {
+  proof = auth.verify_key("ADMIN_TOKEN", request.bearer(), admin_token) catch e {
+    return auth.key_unavailable(e)
+  }
+
+  if proof is not none {
+    return auth.by_proof_lookup(proof, _ => :found(copy admin_id, Int(Role.lead)))
+  }
+
+  auth.by_hash(request.bearer(), hash => {
+    owner = Accounts.whole().find_by_token<TokenOwner>("token_hash", hash) else return :unknown
+    :found("{owner.id}", Int(owner.role))
+  })
+}
+
+// ## Tables
+
+pub type Accounts {}
+
+Accounts is tables.OfMember {
+  name = "account"
+  member_column = "id"
+}
+
+pub fn accounts_for_lead(lead: Lead) -> sql.Writable<Accounts, sql.Everyone> {
+  Accounts.whole().for_staff(lead)
+}
+
+pub type BoneTypes {}
+BoneTypes is tables.Shared { name = "bone_type" }
+
+pub fn bone_types() -> sql.Rows<BoneTypes> { BoneTypes.rows().read_only() }
+
+pub fn bone_types_for_lead(_: Lead) -> sql.Writable<BoneTypes, sql.Everyone> { BoneTypes.rows() }

@@ -6,6 +6,7 @@ import keys
 import sql { Row }
 import server/auth
 import server/http { SignedIn, Staff }
+import server/row_ids
 import server/tables
 
 // ## Callers
@@ -58,3 +59,17 @@ BoneTypes is tables.Shared { name = "bone_type" }
 pub fn bone_types() -> sql.Rows<BoneTypes> { BoneTypes.rows().read_only() }
 
 pub fn bone_types_for_lead(_: Lead) -> sql.Writable<BoneTypes, sql.Everyone> { BoneTypes.rows() }
+
+pub type Bones {}
+
+Bones is tables.Shared {
+  name = "bone"
+  fixed = ["label"]
+}
+
+pub Bones is row_ids.Table {
+  Key = Text
+  fn column() -> row_ids.Column { Bones.whole().ids_in("label") }
+}
+
+pub fn bones() -> sql.Writable<Bones, sql.Everyone> { Bones.rows() }

@@ -7,7 +7,8 @@ import server/http
 import server/row
 import server/verbs { Verbs }
 import ./access { Lead, Member }
-import ./bones { Count, TypeName }
+import ./bones { BoneType, Count, TypeName }
+import ./quarry
 
 const max_bone_types = 500
 
@@ -32,6 +33,10 @@ fn set_bone_type(lead: Lead, edit tx: Tx, name: Str, new: NewBoneType) {
     TypeName.of(name),
     "must be 1 to 60 lower-case letters, digits or hyphens",
   )
+  if quarry.find_type(edit tx, name) is some(before) and before.is_paired != new.is_paired {
+    require_no_bones(edit tx, before)  // Their sides would no longer make sense.
+  }
+
   tx.execute("""
     insert into {access.bone_types_for_lead(lead)} (name, is_paired, count)
     values ({valid_name}, {new.is_paired}, {new.count})
@@ -43,6 +48,15 @@ fn set_bone_type(lead: Lead, edit tx: Tx, name: Str, new: NewBoneType) {
   }
 }
 
-fn delete_bone_type(lead: Lead, edit tx: Tx, name: TypeName) {
-  tx.must_change("delete from {access.bone_types_for_lead(lead)} where name = {name}")
+fn delete_bone_type(lead: Lead, edit tx: Tx, name: Str) {
+  kind = error.found(quarry.find_type(edit tx, name))
+  require_no_bones(edit tx, kind)
+  tx.execute("delete from {access.bone_types_for_lead(lead)} where id = {kind.id}")
+}
+
+fn require_no_bones(edit tx: Tx, kind: BoneType) {
+  if tx.one<Text>("select label from {access.bones()} where type_id = {kind.id} limit 1")
+      is not none {
+    fail error.conflict("bones of this type have been recorded", code: "type_in_use")
+  }
 }

@@ -33,5 +33,19 @@ pub Migrations is db.Schema {
           count integer not null check (count >= 1))
         """,
     ),
+    db.step(
+      "create_bone",
+      """
+        create table bone (
+          label text collate "C" primary key,
+          type_id bigint not null references bone_type,
+          side text not null check (side in ('left', 'right', 'midline', 'unknown')),
+          length_mm integer not null check (length_mm >= 1),
+          is_broken boolean not null,
+          maturity text not null check (maturity in ('juvenile', 'subadult', 'adult', 'unknown')),
+          layer integer not null);
+        create index bone_by_type on bone (type_id, label)
+        """,
+    ),
   ]
 }

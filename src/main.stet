@@ -12,10 +12,12 @@ import ./access { Role }
 import ./accounts
 import ./anatomy_routes
 import ./database
+import ./bone_routes
 
 fn add_routes(edit router: http.Router<Text>) {
   accounts.add_routes(edit router)
   anatomy_routes.add_routes(edit router)
+  bone_routes.add_routes(edit router)
   router.health("/healthz", () => true)
 }
 

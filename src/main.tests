@@ -62,3 +62,110 @@ test "only a lead says how many of each bone an animal has" {
     expect lead().delete("/bone-types/cervical").status() == 404
   })
 }
+
+// ## Bones
+
+// Starts the server with three bone types, and gives the scene an excavator.
+fn with_dig(scene: fn(TestClient)) {
+  with_server(() => {
+    expect set_type("femur", true, 1).status() == 204
+    expect set_type("humerus", true, 1).status() == 204
+    expect set_type("cervical", false, 2).status() == 204
+    scene(add_excavator("ann"))
+  })
+}
+
+fn bone_json(
+  label: Str,
+  kind: Str,
+  side: Str,
+  length_mm: Int,
+  is_broken: Bool = false,
+  maturity: Str = "adult",
+  layer: Int = 1,
+) -> Text {
+  json.object()
+    .put("label", label)
+    .put("type", kind)
+    .put("side", side)
+    .put("length_mm", length_mm)
+    .put("is_broken", is_broken)
+    .put("maturity", maturity)
+    .put("layer", layer)
+    .finish()
+}
+
+fn record(client: TestClient, bones: [Text]) {
+  for bone in bones { expect client.post("/bones", bone).status() == 201 }
+}
+
+test "a bone is recorded once, corrected by anyone, and deleted only by a lead" {
+  with_dig(ann => {
+    femur = bone_json("F1", "femur", "left", 1800)
+    record(ann, [femur])
+    expect ann.get("/bones/F1").body == femur
+    expect ann.post("/bones", femur).text_at("code") == "label_taken"
+
+    expect add_excavator("bo").patch("/bones/F1", `{"is_broken":true}`).status() == 204
+    expect ann.get("/bones/F1").body == bone_json("F1", "femur", "left", 1800, is_broken: true)
+    expect ann.patch("/bones/F1", `{"label":"F2"}`).text_at("field") == "label"
+    expect ann.patch("/bones/F1", `{"type":"cervical"}`).text_at("field") == "side"
+
+    expect ann.delete("/bones/F1").status() == 403
+    expect lead().delete("/bones/F1").status() == 204
+    expect ann.get("/bones/F1").status() == 404
+  })
+}
+
+test "a record that makes no sense is refused, by its field" {
+  with_dig(ann => {
+    for (body, field) in [
+      (bone_json("f1", "femur", "left", 1800), "label"),
+      (bone_json("F1", "wing", "left", 1800), "type"),
+      (bone_json("F1", "femur", "midline", 1800), "side"),
+      (bone_json("F1", "cervical", "left", 600), "side"),
+      (bone_json("F1", "femur", "left", 0), "length_mm"),
+      (bone_json("F1", "femur", "left", 20_001), "length_mm"),
+      (bone_json("F1", "femur", "left", 1800, maturity: "old"), "maturity"),
+      (bone_json("F1", "femur", "left", 1800).replace(`"is_broken":false,`, ""), "is_broken"),
+    ] {
+      reply = ann.post("/bones", body)
+      expect reply.status() == 400 and reply.text_at("field") == field
+    }
+  })
+}
+
+test "bones are listed by label, a page at a time" {
+  with_dig(ann => {
+    record(ann, [
+      bone_json("C", "femur", "left", 1800, layer: 2),
+      bone_json("B", "humerus", "left", 1400),
+      bone_json("A", "femur", "left", 1800),
+    ])
+
+    first = ann.get("/bones?type=femur&limit=1")
+    expect first.text_at("items.0.label") == "A"
+    expect ann.get("/bones?type=femur&after={first.text_at("next")}").text_at("items.0.label")
+      == "C"
+    expect ann.get("/bones?layer=1").int_at("items.size") == 2
+  })
+}
+
+test "a type that has bones can't be deleted, or lose its sides" {
+  with_dig(ann => {
+    record(ann, [bone_json("F1", "femur", "left", 1800)])
+    expect lead().delete("/bone-types/femur").text_at("code") == "type_in_use"
+    expect set_type("femur", false, 2).text_at("code") == "type_in_use"
+    expect set_type("humerus", false, 2).status() == 204
+  })
+}
+
+// This runs many times, and loses a different reply inside `simulate` each time.
+test "a retry gets its answer, even if the first reply is lost" {
+  with_dig(ann => {
+    (client, femur) = (ann.with_header("idempotency-key", "k"), bone_json("F1", "femur", "left", 9))
+    _ = simulate(only: [:lost_reply], () => client.post("/bones", femur))
+    expect client.post("/bones", femur).status() == 201
+    expect ann.get("/bones").int_at("items.size") == 1
+  })
+}

@@ -1,0 +1,93 @@
+// The routes by which excavators record bones.
+import error
+import json { Json }
+import sql { Row }
+import server/db { Page, Tx }
+import server/http { Created }
+import server/owned
+import server/row
+import server/row_ids { Id }
+import server/verbs { Verbs }
+import ./access { Bones, Lead, Member }
+import ./bones { Bone, BoneType, Layer, TypeName }
+import ./quarry
+import ./views { BoneRecord }
+
+const max_bones = 50_000
+
+pub fn add_routes(edit router: http.Router<Text>) {
+  router.query("GET /bones", list_bones)
+  router.change("POST /bones", record_bone)
+  router.query("GET /bones/:label", show_bone)
+  router.change("PATCH /bones/:label", correct_bone)
+  router.change("DELETE /bones/:label", delete_bone)
+}
+
+data Filter { kind: TypeName? = none, layer: Layer? = none }
+Filter is http.Query { kind as "type" }
+
+fn list_bones(
+  _: Member,
+  edit tx: Tx,
+  filter: Filter,
+  paging: owned.Wanted<200>,
+) -> Page<BoneRecord> {
+  var rows = quarry.all_bones()
+  if filter.kind is some(name) { rows = rows.where("name = {name}") }
+  if filter.layer is some(layer) { rows = rows.where("layer = {layer}") }
+  page = tx.page<Bone>(rows, "label", paging.page())
+  Page { items: page.items.map(BoneRecord.of), next: page.next }
+}
+
+fn show_bone(_: Member, edit tx: Tx, label: Str) -> BoneRecord {
+  BoneRecord.of(error.found(quarry.find_bone(edit tx, label)))
+}
+
+data Recorded is Json, Row { label: Id<Bones> }
+
+fn record_bone(_: Member, edit tx: Tx, new: BoneRecord) -> Created<Recorded> {
+  kind = checked_type(edit tx, new)
+  recorded = tx.execute_one<Recorded>("""
+    insert into {access.bones()} (label, type_id, side, length_mm, is_broken, maturity, layer)
+    values ({new.label}, {kind.id}, {new.side}, {new.length_mm}, {new.is_broken}, {new.maturity},
+      {new.layer})
+    on conflict (label) do nothing returning label
+    """)
+    else fail error.conflict("another bone has that label", code: "label_taken")
+
+  if row.required(tx.one<Int>("select count(*) from {access.bones()}")) > max_bones {
+    fail error.conflict("there can be at most {max_bones} bones", code: "full")
+  }
+
+  Created(recorded)
+}
+
+fn correct_bone(_: Member, edit tx: Tx, label: Str, patch: http.Patch<BoneRecord>) {
+  new = patch.applied_to(BoneRecord.of(error.found(quarry.find_bone(edit tx, label))))
+  if new.label != label {
+    fail error.with_field(error.bad_request("can't be changed"), "label")
+  }
+
+  kind = checked_type(edit tx, new)
+  tx.execute("""
+    update {access.bones()}
+    set type_id = {kind.id}, side = {new.side}, length_mm = {new.length_mm},
+      is_broken = {new.is_broken}, maturity = {new.maturity}, layer = {new.layer}
+    where label = {label}
+    """)
+}
+
+fn delete_bone(_: Lead, edit tx: Tx, label: Str) {
+  tx.must_change("delete from {access.bones()} where label = {label}")
+}
+
+// Returns the record's type, or fails if there's none of that name, or the side doesn't suit it.
+fn checked_type(edit tx: Tx, record: BoneRecord) -> BoneType {
+  kind = error.check_field("type", quarry.find_type(edit tx, record.kind), "isn't a bone type")
+  if not kind.can_be_on(record.side) {
+    reason = error.bad_request("must be midline if the type is unpaired, and only then")
+    fail error.with_field(reason, "side")
+  }
+
+  kind
+}

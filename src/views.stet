@@ -1,0 +1,29 @@
+// The JSON that several routes share.
+import json { Json }
+import ./bones { Bone, Label, Layer, Maturity, Millimeters, Side, TypeName }
+
+// A bone, as it's sent in and shown. No field has a default: to guess that a bone is whole, or an
+// adult's, could raise the minimum.
+pub data BoneRecord {
+  label: Label,
+  kind: TypeName,
+  side: Side,
+  length_mm: Millimeters,
+  is_broken: Bool,
+  maturity: Maturity,
+  layer: Layer,
+}
+
+pub BoneRecord is Json { kind as "type" }
+
+pub fn BoneRecord.of(bone: Bone) -> BoneRecord {
+  BoneRecord {
+    label: bone.label,
+    kind: bone.kind.name,
+    side: bone.side,
+    length_mm: bone.length_mm,
+    is_broken: bone.is_broken,
+    maturity: bone.maturity,
+    layer: bone.layer,
+  }
+}

@@ -1,0 +1,103 @@
+// Whether two bones could come from one animal, and whether two fragments could be one bone.
+import ./bones { Bone, Maturity, Millimeters, Side }
+
+pub type Ratio = Decimal(3) where 0.001 <= it <= 1000
+
+// In one animal, a bone of one type is `min` to `max` times as long as a bone of another.
+pub data Proportion { min: Ratio, max: Ratio } where min <= max
+
+// The keys are the ids of those two types. A pair that has no proportion may have any lengths.
+pub type Proportions = Map<(Int, Int), Proportion>
+
+// A reason why one bone can't share an animal with another.
+pub type Clash = other_layer | other_maturity | too_long | too_short
+
+pub fn has_clash(clash: Clash, proportions: Proportions, bone: Bone, other: Bone) -> Bool {
+  match clash {
+    :other_layer => bone.layer != other.layer
+    :other_maturity => maturities_differ(bone.maturity, other.maturity)
+    :too_long => is_too_long(proportions, bone, other)
+    :too_short => is_too_long(proportions, other, bone)
+  }
+}
+
+pub fn are_compatible(proportions: Proportions, a: Bone, b: Bone) -> Bool {
+  claim result
+    == (a.layer == b.layer
+      and (a.maturity == b.maturity or a.maturity is :unknown or b.maturity is :unknown)
+      and are_in_proportion(proportions, a, b)
+      and are_in_proportion(proportions, b, a))
+
+  could_be_one_carcass(a, b)
+    and not is_too_long(proportions, a, b)
+    and not is_too_long(proportions, b, a)
+}
+
+// The part of being compatible that doesn't depend on the lead's proportions.
+pub fn could_be_one_carcass(a: Bone, b: Bone) -> Bool {
+  a.layer == b.layer and not maturities_differ(a.maturity, b.maturity)
+}
+
+pub fn could_be_one_bone(a: Bone, b: Bone) -> Bool {
+  claim result
+    == (a.is_broken
+      and b.is_broken
+      and a.kind == b.kind
+      and a.layer == b.layer
+      and (a.side == b.side or a.side is :unknown or b.side is :unknown)
+      and (a.maturity == b.maturity or a.maturity is :unknown or b.maturity is :unknown))
+
+  a.is_broken
+    and b.is_broken
+    and a.kind == b.kind
+    and not sides_differ(a.side, b.side)
+    and could_be_one_carcass(a, b)
+}
+
+fn maturities_differ(a: Maturity, b: Maturity) -> Bool {
+  a != b and a != :unknown and b != :unknown
+}
+
+fn sides_differ(a: Side, b: Side) -> Bool { a != b and a != :unknown and b != :unknown }
+
+// If `bone` is broken it was longer still, so that's no excuse. If `other` is, it may have been as
+// long as it needs to be. Ratios are compared exactly, in thousandths.
+fn is_too_long(proportions: Proportions, bone: Bone, other: Bone) -> Bool {
+  if other.is_broken { return false }
+  if proportions.get((bone.kind.id, other.kind.id)) is some(proportion)
+      and bone.length_mm * 1000 > proportion.max.units * other.length_mm {
+    return true
+  }
+
+  proportions.get((other.kind.id, bone.kind.id)) is some(inverse)
+    and other.length_mm * 1000 < inverse.min.units * bone.length_mm
+}
+
+// ## What's claimed
+
+spec fn are_in_proportion(proportions: Proportions, a: Bone, b: Bone) -> Bool {
+  proportion = proportions.get((a.kind.id, b.kind.id)) else return true
+  (a.is_broken or proportion.min.units * b.length_mm <= 1000 * a.length_mm)
+    and (b.is_broken or 1000 * a.length_mm <= proportion.max.units * b.length_mm)
+}
+
+// Two bones that belonged together still do after one is broken, however little is left of it.
+pub proof fn breaking_never_separates(
+  proportions: Proportions,
+  a: Bone,
+  b: Bone,
+  left: Millimeters,
+) {
+  require are_compatible(proportions, a, b), left <= a.length_mm
+  claim are_compatible(proportions, Bone { ..a, is_broken: true, length_mm: left }, b)
+  claim are_compatible(proportions, b, Bone { ..a, is_broken: true, length_mm: left })
+}
+
+pub proof fn fragment_is_never_too_short(proportions: Proportions, bone: Bone, other: Bone) {
+  claim if bone.is_broken { not has_clash(:too_short, proportions, bone, other) }
+}
+
+pub proof fn every_clash_has_a_reason(proportions: Proportions, bone: Bone, other: Bone) {
+  claim are_compatible(proportions, bone, other)
+    == Clash.all.all(clash => not has_clash(clash, proportions, bone, other))
+}

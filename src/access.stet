@@ -73,3 +73,12 @@ pub Bones is row_ids.Table {
 }
 
 pub fn bones() -> sql.Writable<Bones, sql.Everyone> { Bones.rows() }
+
+pub type ProportionTable {}
+ProportionTable is tables.Shared { name = "proportion" }
+
+pub fn proportions() -> sql.Rows<ProportionTable> { ProportionTable.rows().read_only() }
+
+pub fn proportions_for_lead(_: Lead) -> sql.Writable<ProportionTable, sql.Everyone> {
+  ProportionTable.rows()
+}

@@ -8,15 +8,22 @@ import server/row
 import server/verbs { Verbs }
 import ./access { Lead, Member }
 import ./bones { BoneType, Count, TypeName }
+import ./compatibility { Ratio }
 import ./quarry
 
 const max_bone_types = 500
+const max_proportions = 5000
 
 pub fn add_routes(edit router: http.Router<Text>) {
   router.read("GET /bone-types", list_bone_types)
   router.change("PUT /bone-types/:name", set_bone_type)
   router.change("DELETE /bone-types/:name", delete_bone_type)
+  router.read("GET /proportions", list_proportions)
+  router.change("PUT /proportions/:name/:to", set_proportion)
+  router.change("DELETE /proportions/:name/:to", delete_proportion)
 }
+
+// ## Bone types
 
 data BoneTypeView is Json, Row { name: TypeName, is_paired: Bool, count: Count }
 data BoneTypeList is Json { items: List<BoneTypeView> }
@@ -59,4 +66,56 @@ fn require_no_bones(edit tx: Tx, kind: BoneType) {
       is not none {
     fail error.conflict("bones of this type have been recorded", code: "type_in_use")
   }
+}
+
+// ## Proportions
+
+data ProportionView { kind: TypeName, to: TypeName, min: Ratio, max: Ratio }
+ProportionView is Json { kind as "type" }
+ProportionView is Row
+data ProportionList is Json { items: List<ProportionView> }
+
+fn list_proportions(_: Member) -> ProportionList {
+  ProportionList {
+    items: db.all<ProportionView>("""
+      select kind.name as kind, other.name as to, proportion.min, proportion.max
+      from {access.proportions()}
+        join {access.bone_types()} kind on kind.id = proportion.type_id
+        join {access.bone_types()} other on other.id = proportion.other_id
+      order by kind.name, other.name
+      """),
+  }
+}
+
+data NewProportion is Json { min: Ratio, max: Ratio }
+
+// A pair of types has one proportion, so this replaces one that was given the other way round.
+fn set_proportion(lead: Lead, edit tx: Tx, name: Str, to: Str, new: NewProportion) {
+  kind = error.found(quarry.find_type(edit tx, name))
+  other = error.found(quarry.find_type(edit tx, to))
+  error.check(new.min <= new.max, "min can't be more than max")
+  if kind == other {
+    error.check(new.min < 1 < new.max, "a type's proportion to itself needs min < 1 < max")
+  }
+
+  rows = access.proportions_for_lead(lead)
+  tx.execute("delete from {rows} where type_id = {other.id} and other_id = {kind.id}")
+  tx.execute("""
+    insert into {rows} (type_id, other_id, min, max)
+    values ({kind.id}, {other.id}, {new.min}, {new.max})
+    on conflict (type_id, other_id) do update set min = excluded.min, max = excluded.max
+    """)
+
+  if row.required(tx.one<Int>("select count(*) from {access.proportions()}")) > max_proportions {
+    fail error.conflict("there can be at most {max_proportions} proportions", code: "full")
+  }
+}
+
+fn delete_proportion(lead: Lead, edit tx: Tx, name: Str, to: Str) {
+  kind = error.found(quarry.find_type(edit tx, name))
+  other = error.found(quarry.find_type(edit tx, to))
+  tx.must_change("""
+    delete from {access.proportions_for_lead(lead)}
+    where (type_id, other_id) in (({kind.id}, {other.id}), ({other.id}, {kind.id}))
+    """)
 }

@@ -1,10 +1,12 @@
 // Whether two bones could come from one animal, and whether two fragments could be one bone.
+import sql { Row }
 import ./bones { Bone, Maturity, Millimeters, Side }
 
 pub type Ratio = Decimal(3) where 0.001 <= it <= 1000
 
 // In one animal, a bone of one type is `min` to `max` times as long as a bone of another.
 pub data Proportion { min: Ratio, max: Ratio } where min <= max
+pub Proportion is Row
 
 // The keys are the ids of those two types. A pair that has no proportion may have any lengths.
 pub type Proportions = Map<(Int, Int), Proportion>

@@ -47,5 +47,19 @@ pub Migrations is db.Schema {
         create index bone_by_type on bone (type_id, label)
         """,
     ),
+    db.step(
+      "create_proportion",
+      """
+        create table proportion (
+          type_id bigint not null references bone_type on delete cascade,
+          other_id bigint not null references bone_type on delete cascade,
+          min numeric(7, 3) not null,
+          max numeric(7, 3) not null,
+          primary key (type_id, other_id),
+          check (0 < min and min <= max));
+        create unique index one_proportion_per_pair
+          on proportion (least(type_id, other_id), greatest(type_id, other_id))
+        """,
+    ),
   ]
 }

@@ -169,3 +169,44 @@ test "a retry gets its answer, even if the first reply is lost" {
     expect ann.get("/bones").int_at("items.size") == 1
   })
 }
+
+// ## Proportions
+
+fn set_proportion(types: Str, min: Str, max: Str) -> Reply {
+  lead().put("/proportions/{types}", "\{\"min\":{min},\"max\":{max}}")
+}
+
+test "a pair of types has one proportion, which only a lead sets" {
+  with_dig(ann => {
+    expect set_proportion("femur/humerus", "1", "2").status() == 204
+    expect set_proportion("humerus/femur", "0.7", "0.9").status() == 204
+    expect ann.get("/proportions").json_at("items")
+      == `[{"type":"humerus","to":"femur","min":0.700,"max":0.900}]`
+
+    expect ann.put("/proportions/humerus/femur", `{"min":1,"max":2}`).status() == 403
+    expect ann.delete("/proportions/humerus/femur").status() == 403
+    expect lead().delete("/proportions/femur/humerus").status() == 204
+    expect lead().delete("/proportions/humerus/femur").status() == 404
+  })
+}
+
+test "a proportion that makes no sense is refused" {
+  with_dig(_ => {
+    expect set_proportion("wing/femur", "0.7", "0.9").status() == 404
+    for (min, max) in [("0.9", "0.7"), ("0", "1"), ("0.7", "1001"), ("0.7001", "0.9")] {
+      expect set_proportion("humerus/femur", min, max).status() == 400
+    }
+
+    // Taken both ways round, this would only allow femora of exactly the same length.
+    expect set_proportion("femur/femur", "1", "1.1").status() == 400
+    expect set_proportion("femur/femur", "0.9", "1.1").status() == 204
+  })
+}
+
+test "a type's proportions are deleted with it" {
+  with_dig(ann => {
+    expect set_proportion("humerus/femur", "0.7", "0.9").status() == 204
+    expect lead().delete("/bone-types/femur").status() == 204
+    expect ann.get("/proportions").int_at("items.size") == 0
+  })
+}

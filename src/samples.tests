@@ -3,8 +3,15 @@ import ./bones { Bone, BoneType, Maturity, Side }
 import ./compatibility { Proportion, Proportions }
 
 pub fn femur() -> BoneType { BoneType { id: 1, name: "femur", is_paired: true, count: 1 } }
-pub fn humerus() -> BoneType { BoneType { id: 2, name: "humerus", is_paired: true, count: 1 } }
-pub fn cervical() -> BoneType { BoneType { id: 3, name: "cervical", is_paired: false, count: 2 } }
+
+pub fn humerus() -> BoneType {
+  BoneType { id: 2, name: "humerus", is_paired: true, count: 1 }
+}
+
+pub fn cervical() -> BoneType {
+  BoneType { id: 3, name: "cervical", is_paired: false, count: 2 }
+}
+
 pub fn rib() -> BoneType { BoneType { id: 4, name: "rib", is_paired: true, count: 2 } }
 
 // A humerus is 0.7 to 0.9 of a femur, and the two femora are within a tenth of each other.

@@ -39,3 +39,10 @@ pub data Bone is Row {
 }
 
 pub fn BoneType.can_be_on(self, side: Side) -> Bool { @is_paired == (side != :midline) }
+
+// How many of these one animal has on a side, or on all sides together if `side` is none.
+pub fn BoneType.per_animal(self, side: Side? = none) -> Int {
+  claim result == if @is_paired and side is none { 2 * @count } else { @count }
+
+  if side is none and @is_paired { @count * 2 } else { @count }
+}

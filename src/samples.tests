@@ -43,3 +43,41 @@ pub fn broken(
 ) -> Bone {
   Bone { label, kind, side, length_mm, is_broken: true, maturity, layer }
 }
+
+// ## Generated bones
+// There are few values of each thing, so that generated bones often repeat and often clash.
+
+pub type Kind = femur | humerus | cervical | rib
+pub type Length = short | medium | long
+
+pub data Find {
+  kind: Kind,
+  side: Side,
+  length: Length,
+  is_broken: Bool,
+  maturity: Maturity,
+  layer: u8,
+}
+
+pub fn bones_of(finds: [Find]) -> List<Bone> {
+  List.filled_by(finds.size, at => {
+    find = finds[at]
+    kind = match find.kind {
+      :femur => femur()
+      :humerus => humerus()
+      :cervical => cervical()
+      :rib => rib()
+    }
+
+    paired_side: Side = if find.side is :midline { :left } else { find.side }
+    Bone {
+      label: "B{at}",
+      kind,
+      side: if kind.is_paired { paired_side } else { :midline },
+      length_mm: match find.length { :short => 800; :medium => 1000; :long => 1100 },
+      is_broken: find.is_broken,
+      maturity: find.maturity,
+      layer: if find.layer % 8 == 7 { 2 } else { 1 },
+    }
+  })
+}

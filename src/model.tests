@@ -1,0 +1,47 @@
+// A slow, plain account of what one animal can be, from SPEC.md and NOTES.md. It calls none of the
+// program's rules.
+import ./bones { Bone, Maturity, Side }
+
+// Each inner list is the pieces of one bone.
+pub fn is_one_animal(parts: [List<Bone>]) -> Bool {
+  all = parts.flat_map(pieces => copy pieces)
+  Set.of(all.map(bone => bone.layer)).size <= 1
+    and Maturity.all.any(age => all.all(bone => bone.maturity == age or bone.maturity is :unknown))
+    and parts.all(pieces => is_one_bone(pieces))
+    and can_give_sides(parts, [])
+}
+
+fn is_one_bone(pieces: [Bone]) -> Bool {
+  pieces.size == 1 or pieces.all(piece => piece.is_broken and piece.kind == pieces[0].kind)
+}
+
+// Tries each side for each bone in turn. `taken` has the type and side of those before.
+fn can_give_sides(parts: [List<Bone>], taken: List<(Int, Side)>) -> Bool {
+  pieces = parts.first() else return true
+  kind = pieces[0].kind
+  sides: List<Side> = if kind.is_paired { [:left, :right] } else { [:midline] }
+  sides.any(side => {
+    pieces.all(piece => piece.side == side or piece.side is :unknown)
+      and taken.count(each => each == (kind.id, side)) < kind.count
+      and can_give_sides(parts[1..], taken + [(kind.id, side)])
+  })
+}
+
+// This is for the proportions in samples.tests, and looks for full lengths that meet them.
+pub fn is_in_proportion(parts: [List<Bone>]) -> Bool {
+  all = parts.flat_map(pieces => copy pieces)
+  all.all(a => all.all(b => {
+    if b.kind.name != "femur" or a.label == b.label { return true }
+    (low, high) = match a.kind.name {
+      "humerus" => (7, 9)
+      "femur" => (9, 11)
+      else => return true
+    }
+
+    full_lengths(a).any(x => full_lengths(b).any(y => low * y <= 10 * x <= high * y))
+  }))
+}
+
+fn full_lengths(bone: Bone) -> List<Int> {
+  List.filled_by(if bone.is_broken { 10 } else { 1 }, step => bone.length_mm + 100 * step)
+}

@@ -82,3 +82,8 @@ pub fn proportions() -> sql.Rows<ProportionTable> { ProportionTable.rows().read_
 pub fn proportions_for_lead(_: Lead) -> sql.Writable<ProportionTable, sql.Everyone> {
   ProportionTable.rows()
 }
+
+pub type Skeletons {}
+Skeletons is tables.Shared { name = "skeleton" }
+
+pub fn skeletons() -> sql.Writable<Skeletons, sql.Everyone> { Skeletons.rows() }

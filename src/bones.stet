@@ -38,6 +38,10 @@ pub data Bone is Row {
   layer: Layer,
 }
 
+pub fn BoneType.known_sides(self) -> List<Side> {
+  if @is_paired { [:left, :right] } else { [:midline] }
+}
+
 pub fn BoneType.can_be_on(self, side: Side) -> Bool { @is_paired == (side != :midline) }
 
 // How many of these one animal has on a side, or on all sides together if `side` is none.

@@ -61,5 +61,16 @@ pub Migrations is db.Schema {
           on proportion (least(type_id, other_id), greatest(type_id, other_id))
         """,
     ),
+    db.step(
+      "create_skeleton",
+      """
+        create table skeleton (id bigserial primary key, name text not null unique);
+        alter table bone
+          add skeleton_id bigint references skeleton,
+          add element bigint,
+          add check ((skeleton_id is null) = (element is null));
+        create index bone_by_skeleton on bone (skeleton_id, label)
+        """,
+    ),
   ]
 }

@@ -12,12 +12,15 @@ import ./access { Role }
 import ./accounts
 import ./anatomy_routes
 import ./database
+import ./reasons
+import ./skeleton_routes
 import ./bone_routes
 
 fn add_routes(edit router: http.Router<Text>) {
   accounts.add_routes(edit router)
   anatomy_routes.add_routes(edit router)
   bone_routes.add_routes(edit router)
+  skeleton_routes.add_routes(edit router)
   router.health("/healthz", () => true)
 }
 
@@ -50,7 +53,7 @@ fn main() {
         port,
         http_config,
         request => access.sign_in(request, admin_token),
-        http.json_errors,
+        reasons.respond,
         add_routes,
       )
     }

@@ -1,6 +1,7 @@
 // These tests run the real server beside an empty database, on a simulated network and clock.
 import json
 import keys { FakeKeys }
+import tasks
 import server/db { Schema }
 import server/scenarios { Reply, TestClient, anonymous, as_user }
 import server/test_db
@@ -208,5 +209,117 @@ test "a type's proportions are deleted with it" {
     expect set_proportion("humerus/femur", "0.7", "0.9").status() == 204
     expect lead().delete("/bone-types/femur").status() == 204
     expect ann.get("/proportions").int_at("items.size") == 0
+  })
+}
+
+// ## Skeletons
+
+// Returns the new skeleton's path.
+fn propose(client: TestClient, name: Str, labels: [Str] = []) -> Text {
+  id = client.post("/skeletons", json.object().put("name", name).finish()).int_at("id")
+  path = "/skeletons/{id}"
+  for label in labels { expect assign(client, path, label).status() == 204 }
+  path
+}
+
+fn assign(client: TestClient, skeleton: Str, label: Str, joins: Str? = none) -> Reply {
+  var body = json.object().put("label", label)
+  if joins is some(other) { body = body.put("joins", other) }
+  client.post("{skeleton}/bones", body.finish())
+}
+
+test "a skeleton shows its bones and its gaps" {
+  with_dig(ann => {
+    femur = bone_json("F1", "femur", "left", 1800)
+    record(ann, [femur, bone_json("H1", "humerus", "unknown", 1400)])
+    record(ann, ["C1", "C2"].map(label => bone_json(label, "cervical", "midline", 600)))
+    shown = ann.get(propose(ann, "Big one", ["F1", "H1", "C1", "C2"]))
+    expect shown.int_at("elements.size") == 4 and shown.json_at("elements.0.pieces.0") == femur
+    expect shown.json_at("gaps")
+      == `[{"type":"femur","missing":1,"sides":["right"]},`
+        + `{"type":"humerus","missing":1,"sides":["left","right"]}]`
+
+    expect ann.get("/skeletons").json_at("items") == `[{"id":1,"name":"Big one"}]`
+    expect ann.post("/skeletons", `{"name":"Big one"}`).text_at("code") == "name_taken"
+    expect ann.get("/skeletons/9").status() == 404
+    expect assign(ann, "/skeletons/9", "F1").status() == 404
+    expect assign(ann, "/skeletons/1", "F9").text_at("field") == "label"
+  })
+}
+
+test "a bone that doesn't fit is refused with its reasons" {
+  with_dig(ann => {
+    expect set_proportion("humerus/femur", "0.7", "0.9").status() == 204
+    record(ann, [
+      bone_json("H1", "humerus", "left", 1400),
+      bone_json("F1", "femur", "left", 1800),
+      bone_json("F2", "femur", "left", 2001, is_broken: true, maturity: "subadult", layer: 2),
+    ])
+
+    skeleton = propose(ann, "A", ["H1", "F1"])
+    refusal = assign(ann, skeleton, "F2")
+    expect refusal.status() == 409 and refusal.text_at("code") == "does_not_fit"
+    expect refusal.json_at("reasons.3.bones") == `["H1"]`
+    expect List.filled_by(
+      refusal.int_at("reasons.size"),
+      at => refusal.text_at("reasons.{at}.message"),
+    )
+      == [
+        "One animal has 1 of femur on each side, and there's no room for another.",
+        "It's from layer 2, and H1 is from layer 1.",
+        "It's subadult, and H1 is adult.",
+        "At 2001 mm or more, it's too long for H1, at 1400 mm. The length of humerus over femur has to be 0.7 to 0.9.",
+      ]
+    expect ann.get(skeleton).int_at("elements.size") == 2
+  })
+}
+
+test "joined fragments stay one bone, whichever is taken out" {
+  with_dig(ann => {
+    record(
+      ann,
+      ["F1", "F2", "F3"].map(label => bone_json(label, "femur", "left", 500, is_broken: true)),
+    )
+    record(ann, [bone_json("H1", "humerus", "left", 1400)])
+    skeleton = propose(ann, "A", ["F2", "H1"])
+    expect assign(ann, skeleton, "F1").text_at("reasons.0.code") == "no_room"
+    expect assign(ann, skeleton, "F1", joins: "H1").text_at("reasons.0.code") == "not_one_bone"
+    expect assign(ann, skeleton, "F1", joins: "F3").text_at("field") == "joins"
+    expect assign(ann, skeleton, "F1", joins: "F2").status() == 204
+    expect assign(ann, skeleton, "F3", joins: "F1").status() == 204
+    expect ann.delete("{skeleton}/bones/F2").status() == 204
+    shown = ann.get(skeleton)
+    expect shown.int_at("elements.size") == 2 and shown.int_at("elements.0.pieces.size") == 2
+  })
+}
+
+test "a bone is in one skeleton until it's released, or that's deleted" {
+  with_dig(ann => {
+    record(ann, [bone_json("F1", "femur", "left", 1800)])
+    (first, second) = (propose(ann, "A", ["F1"]), propose(ann, "B"))
+    expect assign(ann, second, "F1").text_at("code") == "not_loose"
+    expect ann.delete("{second}/bones/F1").status() == 404
+    expect ann.delete("{first}/bones/F1").status() == 204
+    expect assign(ann, second, "F1").status() == 204
+    expect ann.delete(second).status() == 204
+    expect assign(ann, first, "F1").status() == 204
+  })
+}
+
+test "of two assignments at once that can't both stand, one is refused" {
+  with_dig(ann => {
+    record(ann, [
+      bone_json("F1", "femur", "left", 1800),
+      bone_json("F2", "femur", "left", 1800),
+      bone_json("H1", "humerus", "left", 700, maturity: "juvenile"),
+    ])
+
+    skeletons = [propose(ann, "A"), propose(ann, "B")]
+    (at, rival) = each((0, "F2"), (0, "H1"), (1, "F1"))
+    (wishes, people) = ([(0, "F1"), (at, rival)], [ann, add_excavator("bo")])
+    statuses =
+      tasks.map_index(2, i => assign(people[i], skeletons[wishes[i].0], wishes[i].1).status())
+    expect statuses.sorted() == [204, 409]
+    expect skeletons.sum(path => ann.get(path).int_at("elements.size")) == 1
   })
 }

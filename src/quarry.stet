@@ -4,6 +4,8 @@ import server/db { Tx }
 import ./access
 import ./bones { Bone, BoneType }
 import ./compatibility { Proportion, Proportions }
+import ./reasons
+import ./skeleton { Place, Skeleton }
 
 pub fn find_type(edit tx: Tx, name: Str) -> BoneType? {
   tx.one<BoneType>("select * from {access.bone_types()} where name = {name}")
@@ -26,4 +28,40 @@ data ProportionRow is Row { type_id: Int, other_id: Int, proportion: Proportion 
 pub fn proportions(edit tx: Tx) -> Proportions {
   rows = tx.all<ProportionRow>("select * from {access.proportions()}")
   Map.of(rows, each => ((each.type_id, each.other_id), each.proportion))
+}
+
+pub fn all_types(edit tx: Tx) -> List<BoneType> {
+  tx.all<BoneType>("select * from {access.bone_types()} order by name")
+}
+
+// A skeleton's bones that have the same `element` are joined as one bone.
+data Assigned is Row { bone: Bone, element: Int }
+
+// Adds the skeleton's bones one by one, so this fails with 409 if its rows break a rule.
+pub fn load_skeleton(edit tx: Tx, id: Int, take known: Proportions) -> Skeleton {
+  rows = tx.all<Assigned>("""
+    select bone.*, bone_type.*
+    from {access.bones()} join {access.bone_types()} on bone_type.id = bone.type_id
+    where skeleton_id = {id} order by element, label
+    """)
+
+  var built = Skeleton(known)
+  for at, pieces in rows.chunks_by(row => row.element) {
+    for nth, piece in pieces {
+      add_or_refuse(edit built, id, piece.bone, if nth == 0 { :empty } else { :joining(at) })
+    }
+  }
+
+  built
+}
+
+pub fn add_or_refuse(edit built: Skeleton, id: Int, bone: Bone, place: Place) {
+  if not built.add(bone, place) { fail reasons.misfit(built, id, bone, place) }
+}
+
+// Returns none if the bone is loose.
+pub fn skeleton_holding(edit tx: Tx, label: Str) -> Int? {
+  tx.one<Int>(
+    "select skeleton_id from {access.bones()} where label = {label} and skeleton_id is not null"
+  )
 }

@@ -74,7 +74,11 @@ pub fn bones_of(finds: [Find]) -> List<Bone> {
       label: "B{at}",
       kind,
       side: if kind.is_paired { paired_side } else { :midline },
-      length_mm: match find.length { :short => 800; :medium => 1000; :long => 1100 },
+      length_mm: match find.length {
+        :short => 800
+        :medium => 1000
+        :long => 1100
+      },
       is_broken: find.is_broken,
       maturity: find.maturity,
       layer: if find.layer % 8 == 7 { 2 } else { 1 },

@@ -1,0 +1,96 @@
+// Puts the objections to a bone into words.
+import error
+import json { Json }
+import server/http
+import ./bones { Bone, Label }
+import ./compatibility { Proportions }
+import ./skeleton { Place, Skeleton }
+import ./verdicts { Cause, Objection }
+
+// `bones` are the skeleton's bones that stand in the way.
+pub data Reason is Json { code: Text, message: Text, bones: List<Label> }
+
+pub fn explain(proportions: Proportions, bone: Bone, objections: [Objection]) -> List<Reason> {
+  var reasons = List<Reason>()
+  for objection in objections {
+    // Each type has its own proportion, so lengths are explained a type at a time.
+    is_length = objection.cause is :clash(:too_long | :too_short)
+    for _, others in objection.others.group_by(other => if is_length { other.kind.id } else { 0 }) {
+      reasons.push(Reason {
+        code: code_of(objection.cause),
+        message: message(proportions, objection.cause, bone, others[0]),
+        bones: others.map(other => copy other.label),
+      })
+    }
+  }
+
+  reasons
+}
+
+fn code_of(cause: Cause) -> Text {
+  match cause {
+    :clash(clash) => clash.name
+    :no_room => "no_room"
+    :not_one_bone => "not_one_bone"
+  }
+}
+
+// `other` is an example of the bones that stand in the way.
+fn message(proportions: Proportions, cause: Cause, bone: Bone, other: Bone) -> Text {
+  match cause {
+    :no_room => {
+      each_side = if bone.kind.is_paired { " on each side" } else { "" }
+      "One animal has {bone.kind.count} of {bone.kind.name}{each_side}, and there's no room for another."
+    }
+    :not_one_bone => "It and {other.label} can't be fragments of one bone."
+    :clash(:other_layer) =>
+      "It's from layer {bone.layer}, and {other.label} is from layer {other.layer}."
+    :clash(:other_maturity) =>
+      "It's {bone.maturity.name}, and {other.label} is {other.maturity.name}."
+    :clash(:too_long) => length_message(proportions, "long", bone, other)
+    :clash(:too_short) => length_message(proportions, "short", bone, other)
+  }
+}
+
+fn length_message(proportions: Proportions, fault: Str, bone: Bone, other: Bone) -> Text {
+  is_as_given = proportions.has((bone.kind.id, other.kind.id))
+  (kind, to) = if is_as_given { (bone.kind, other.kind) } else { (other.kind, bone.kind) }
+  proportion = proportions.get((kind.id, to.id)) else panic("only a proportion rules out a length")
+  (low, high) = (proportion.min.text(), proportion.max.text())
+  "At {length(bone)}, it's too {fault} for {other.label}, at {length(other)}. "
+    + "The length of {kind.name} over {to.name} has to be {low.without_trailing_zeros()} to {high.without_trailing_zeros()}."
+}
+
+fn length(bone: Bone) -> Text {
+  "{bone.length_mm} mm{if bone.is_broken { " or more" } else { "" }}"
+}
+
+// ## Refusals
+
+data Misfit is Json { error: Text, code: Text, skeleton: Int, bone: Label, reasons: List<Reason> }
+
+const misfit_code: Str = "does_not_fit"
+
+// Returns the 409 for a bone that can't be in that place in the skeleton with this id.
+pub fn misfit(built: Skeleton, id: Int, bone: Bone, place: Place) -> error.Error {
+  body = json.encode(Misfit {
+    error: "{bone.label} wouldn't fit skeleton {id}",
+    code: misfit_code,
+    skeleton: id,
+    bone: bone.label,
+    reasons: explain(built.proportions, bone, verdicts.objections(built, bone, place)),
+  })
+
+  error.with_attachment(error.conflict("a bone wouldn't fit"), misfit_code, body.into_bytes())
+}
+
+// The server's replies to failures. They're the usual ones, except that a misfit has its reasons.
+pub fn respond(request: http.Request, failure: error.Error) -> http.Response {
+  for (name, body) in failure.attachments() {
+    if name == misfit_code {
+      return http.json(409, body.utf8() else panic("it's our own JSON"))
+    }
+  }
+
+  http.json_errors(request, failure)
+}

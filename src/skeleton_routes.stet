@@ -1,0 +1,128 @@
+// The routes for proposing a skeleton, and assigning bones to it.
+import error
+import json { Json }
+import sql { Row }
+import server/db { Page, Tx }
+import server/http { Created }
+import server/owned
+import server/row
+import server/verbs { Verbs }
+import ./access { Member }
+import ./bones { BoneType, Label, Side, TypeName }
+import ./quarry
+import ./skeleton { Place, Skeleton }
+import ./views { BoneRecord }
+
+const max_skeletons = 1000
+const max_pieces = 1000
+
+pub fn add_routes(edit router: http.Router<Text>) {
+  router.read("GET /skeletons", list_skeletons)
+  router.change("POST /skeletons", propose_skeleton)
+  router.query("GET /skeletons/:id", show_skeleton)
+  router.change("DELETE /skeletons/:id", delete_skeleton)
+  router.change("POST /skeletons/:id/bones", assign_bone)
+  router.change("DELETE /skeletons/:id/bones/:label", release_bone)
+}
+
+type Name = Text where 1 <= it.char_count() <= 100
+data Proposal is Json, Row { id: Int, name: Text }
+
+fn list_skeletons(_: Member, paging: owned.Wanted<200>) -> Page<Proposal> {
+  db.page<Proposal>(access.skeletons(), "id", paging.page())
+}
+
+data NewSkeleton is Json { name: Name }
+data Added is Json, Row { id: Int }
+
+fn propose_skeleton(_: Member, edit tx: Tx, new: NewSkeleton) -> Created<Added> {
+  added = tx.execute_one<Added>("""
+    insert into {access.skeletons()} (name) values ({new.name})
+    on conflict (name) do nothing returning id
+    """)
+    else fail error.conflict("another skeleton has that name", code: "name_taken")
+
+  if row.required(tx.one<Int>("select count(*) from {access.skeletons()}")) > max_skeletons {
+    fail error.conflict("there can be at most {max_skeletons} skeletons", code: "full")
+  }
+
+  Created(added)
+}
+
+data ElementView { kind: TypeName, side: Side, pieces: List<BoneRecord> }
+ElementView is Json { kind as "type" }
+
+// `missing` more bones of this type would fit, from any of these sides.
+data Gap { kind: TypeName, missing: Int, sides: List<Side> }
+Gap is Json { kind as "type" }
+
+data SkeletonView is Json { id: Int, name: Text, elements: List<ElementView>, gaps: List<Gap> }
+
+fn show_skeleton(_: Member, edit tx: Tx, id: Int) -> SkeletonView {
+  proposal = error.found(tx.find<Proposal>(access.skeletons(), id))
+  built = quarry.load_skeleton(edit tx, id, quarry.proportions(edit tx))
+  SkeletonView {
+    id,
+    name: proposal.name,
+    elements: built.elements.map(each => {
+      ElementView { kind: each.kind.name, side: each.side, pieces: each.pieces.map(BoneRecord.of) }
+    }),
+    gaps: quarry.all_types(edit tx).filter_map(kind => gap(built, kind)),
+  }
+}
+
+fn gap(built: Skeleton, kind: BoneType) -> Gap? {
+  missing = built.room(kind, none)
+  if missing == 0 { return none }
+  sides = kind.known_sides().filter(side => built.room(kind, side) > 0)
+  Gap { kind: kind.name, missing, sides }
+}
+
+// Its bones become loose again.
+fn delete_skeleton(_: Member, edit tx: Tx, id: Int) {
+  tx.execute(
+    "update {access.bones()} set skeleton_id = null, element = null where skeleton_id = {id}"
+  )
+  tx.must_change("delete from {access.skeletons()} where id = {id}")
+}
+
+// `joins` is a fragment in the skeleton, if this is to be another piece of the same bone.
+data Assignment is Json { label: Label, joins: Label? = none }
+
+fn assign_bone(_: Member, edit tx: Tx, id: Int, wanted: Assignment) {
+  _ = error.found(tx.find<Proposal>(access.skeletons(), id))
+  bone =
+    error.check_field("label", quarry.find_bone(edit tx, wanted.label), "isn't a recorded bone")
+  if quarry.skeleton_holding(edit tx, bone.label) is some(holder) {
+    fail error.conflict("that bone is already in skeleton {holder}", code: "not_loose")
+  }
+
+  var built = quarry.load_skeleton(edit tx, id, quarry.proportions(edit tx))
+  if built.elements.sum(each => each.pieces.size) >= max_pieces {
+    fail error.conflict("a skeleton can have at most {max_pieces} pieces", code: "full")
+  }
+
+  place = place_beside(built, wanted.joins)
+  quarry.add_or_refuse(edit built, id, bone, place)
+
+  element = row.required(tx.one<Int>("""
+    select coalesce(max(element) filter (where label = {wanted.joins}), max(element) + 1, 1)
+    from {access.bones()} where skeleton_id = {id}
+    """))
+  tx.must_change(
+    "update {access.bones()} set skeleton_id = {id}, element = {element} where label = {bone.label}"
+  )
+}
+
+fn place_beside(built: Skeleton, joins: Label?) -> Place {
+  label = joins else return :empty
+  at = built.elements.find_where(each => each.pieces.any(piece => piece.label == label))
+  :joining(error.check_field("joins", at, "isn't a bone in this skeleton"))
+}
+
+fn release_bone(_: Member, edit tx: Tx, id: Int, label: Str) {
+  tx.must_change("""
+    update {access.bones()} set skeleton_id = null, element = null
+    where skeleton_id = {id} and label = {label}
+    """)
+}

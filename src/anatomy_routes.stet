@@ -44,15 +44,18 @@ fn set_bone_type(lead: Lead, edit tx: Tx, name: Str, new: NewBoneType) {
     require_no_bones(edit tx, before)  // Their sides would no longer make sense.
   }
 
-  tx.execute("""
+  id = row.required(tx.execute_one<Int>("""
     insert into {access.bone_types_for_lead(lead)} (name, is_paired, count)
     values ({valid_name}, {new.is_paired}, {new.count})
     on conflict (name) do update set is_paired = excluded.is_paired, count = excluded.count
-    """)
+    returning id
+    """))
 
   if row.required(tx.one<Int>("select count(*) from {access.bone_types()}")) > max_bone_types {
     fail error.conflict("there can be at most {max_bone_types} bone types", code: "full")
   }
+
+  quarry.recheck_skeletons(edit tx, "type_id = {id}")
 }
 
 fn delete_bone_type(lead: Lead, edit tx: Tx, name: Str) {
@@ -109,6 +112,8 @@ fn set_proportion(lead: Lead, edit tx: Tx, name: Str, to: Str, new: NewProportio
   if row.required(tx.one<Int>("select count(*) from {access.proportions()}")) > max_proportions {
     fail error.conflict("there can be at most {max_proportions} proportions", code: "full")
   }
+
+  quarry.recheck_skeletons(edit tx, "type_id = {kind.id}")
 }
 
 fn delete_proportion(lead: Lead, edit tx: Tx, name: Str, to: Str) {

@@ -75,6 +75,8 @@ fn correct_bone(_: Member, edit tx: Tx, label: Str, patch: http.Patch<BoneRecord
       is_broken = {new.is_broken}, maturity = {new.maturity}, layer = {new.layer}
     where label = {label}
     """)
+
+  quarry.recheck_skeletons(edit tx, "label = {label}")
 }
 
 fn delete_bone(_: Lead, edit tx: Tx, label: Str) {

@@ -323,3 +323,65 @@ test "of two assignments at once that can't both stand, one is refused" {
     expect skeletons.sum(path => ann.get(path).int_at("elements.size")) == 1
   })
 }
+
+// ## Changes to what a skeleton was built on
+
+test "a correction that would break a skeleton is refused" {
+  with_dig(ann => {
+    expect set_proportion("humerus/femur", "0.7", "0.9").status() == 204
+    femur = bone_json("F2", "femur", "right", 900, is_broken: true)
+    record(ann, [
+      bone_json("F1", "femur", "left", 1800),
+      femur,
+      bone_json("H1", "humerus", "left", 1400),
+    ])
+    skeleton = propose(ann, "A", ["F1", "F2", "H1"])
+    for (patch, code) in [
+      (`{"side":"left"}`, "no_room"),
+      (`{"type":"humerus","side":"left"}`, "no_room"),
+      (`{"layer":2}`, "other_layer"),
+      (`{"maturity":"juvenile"}`, "other_maturity"),
+      (`{"is_broken":false}`, "too_long"),
+      (`{"length_mm":2001}`, "too_short"),
+    ] {
+      expect ann.patch("/bones/F2", patch).text_at("reasons.0.code") == code
+      expect ann.get("/bones/F2").contains(femur.trim_suffix("}"))
+    }
+
+    expect ann.patch("/bones/F2", `{"length_mm":2000}`).status() == 204
+    expect ann.delete("{skeleton}/bones/F2").status() == 204
+    expect ann.patch("/bones/F2", `{"layer":2}`).status() == 204
+  })
+}
+
+test "a count or a proportion that would break a skeleton is refused" {
+  with_dig(ann => {
+    record(ann, ["C1", "C2"].map(label => bone_json(label, "cervical", "midline", 600)))
+    record(ann, [bone_json("F1", "femur", "left", 1800), bone_json("F2", "femur", "left", 1800)])
+    _ = propose(ann, "A", ["F2"])
+    _ = propose(ann, "B", ["C1", "C2", "F1"])
+
+    expect set_type("cervical", false, 1).text_at("reasons.0.code") == "no_room"
+    expect set_proportion("cervical/femur", "0.3", "0.4").status() == 204
+    expect set_proportion("cervical/femur", "0.4", "0.5").int_at("skeleton") == 2
+    expect set_proportion("femur/cervical", "1", "2").int_at("skeleton") == 2
+    expect ann.get("/bone-types").int_at("items.0.count") == 2
+    expect ann.get("/proportions").json_at("items")
+      == `[{"type":"cervical","to":"femur","min":0.300,"max":0.400}]`
+  })
+}
+
+test "an assignment and a change that contradicts it can't both be saved" {
+  with_dig(ann => {
+    record(ann, [bone_json("F1", "femur", "left", 1800), bone_json("H1", "humerus", "left", 900)])
+    (skeleton, is_correction) = (propose(ann, "A", ["F1"]), each(true, false))
+    statuses = tasks.map_index(2, i => {
+      if i == 0 { return assign(ann, skeleton, "H1").status() }
+      if is_correction { return lead().patch("/bones/H1", `{"layer":2}`).status() }
+      set_proportion("humerus/femur", "0.7", "0.9").status()
+    })
+
+    expect statuses.sorted() == [204, 409]
+    expect ann.get(skeleton).status() == 200
+  })
+}

@@ -1,7 +1,7 @@
 // Reads the quarry's rows as the values that the rules work on.
 import sql { Row }
 import server/db { Tx }
-import ./access
+import ./access { Bones }
 import ./bones { Bone, BoneType }
 import ./compatibility { Proportion, Proportions }
 import ./reasons
@@ -64,4 +64,17 @@ pub fn skeleton_holding(edit tx: Tx, label: Str) -> Int? {
   tx.one<Int>(
     "select skeleton_id from {access.bones()} where label = {label} and skeleton_id is not null"
   )
+}
+
+// Call this after a write that could put a skeleton in the wrong. It fails with 409, and so undoes
+// the write, if a skeleton that holds any of `changed` now breaks a rule.
+pub fn recheck_skeletons(edit tx: Tx, changed: sql.Fragment<Bones>) {
+  ids = tx.all<Int>("""
+    select distinct skeleton_id from {access.bones()}
+    where skeleton_id is not null and {changed} order by skeleton_id
+    """)
+  if ids.is_empty() { return }
+
+  known = proportions(edit tx)
+  for id in ids { _ = load_skeleton(edit tx, id, known) }
 }

@@ -10,7 +10,7 @@ import server/row_ids { Id }
 import server/verbs { Verbs }
 import ./access { Bones, Lead, Member }
 import ./bones { Bone, BoneType, Layer, TypeName }
-import ./quarry
+import ./quarry { Stored }
 import ./views { BoneRecord }
 
 const max_bones = 50_000
@@ -33,14 +33,17 @@ fn list_bones(
   paging: owned.Wanted<200>,
 ) -> Page<BoneRecord> {
   var rows = quarry.all_bones()
-  if filter.kind is some(name) { rows = rows.where("name = {name}") }
+  if filter.kind is some(name) {
+    rows = rows.where("id = {quarry.named_type(edit tx, name).id}")
+  }
+
   if filter.layer is some(layer) { rows = rows.where("layer = {layer}") }
-  page = tx.page<Bone>(rows, "label", paging.page())
-  Page { items: page.items.map(BoneRecord.of), next: page.next }
+  page = tx.page<Stored>(rows, "label", paging.page())
+  Page { items: page.items.map(each => BoneRecord.of(each.bone)), next: page.next }
 }
 
 fn show_bone(_: Member, edit tx: Tx, label: Str) -> BoneRecord {
-  BoneRecord.of(error.found(quarry.find_bone(edit tx, label)))
+  BoneRecord.of(error.found(quarry.find_bone(edit tx, label)).bone)
 }
 
 data Recorded is Json, Row { label: Id<Bones> }
@@ -63,7 +66,7 @@ fn record_bone(_: Member, edit tx: Tx, new: BoneRecord) -> Created<Recorded> {
 }
 
 fn correct_bone(_: Member, edit tx: Tx, label: Str, patch: http.Patch<BoneRecord>) {
-  new = patch.applied_to(BoneRecord.of(error.found(quarry.find_bone(edit tx, label))))
+  new = patch.applied_to(BoneRecord.of(error.found(quarry.find_bone(edit tx, label)).bone))
   if new.label != label {
     fail error.with_field(error.bad_request("can't be changed"), "label")
   }
@@ -85,7 +88,7 @@ fn delete_bone(_: Lead, edit tx: Tx, label: Str) {
 
 // Returns the record's type, or fails if there's none of that name, or the side doesn't suit it.
 fn checked_type(edit tx: Tx, record: BoneRecord) -> BoneType {
-  kind = error.check_field("type", quarry.find_type(edit tx, record.kind), "isn't a bone type")
+  kind = quarry.named_type(edit tx, record.kind)
   if not kind.can_be_on(record.side) {
     reason = error.bad_request("must be midline if the type is unpaired, and only then")
     fail error.with_field(reason, "side")

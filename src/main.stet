@@ -12,6 +12,7 @@ import ./access { Role }
 import ./accounts
 import ./anatomy_routes
 import ./database
+import ./search_routes
 import ./reasons
 import ./skeleton_routes
 import ./bone_routes
@@ -21,6 +22,7 @@ fn add_routes(edit router: http.Router<Text>) {
   anatomy_routes.add_routes(edit router)
   bone_routes.add_routes(edit router)
   skeleton_routes.add_routes(edit router)
+  search_routes.add_routes(edit router)
   router.health("/healthz", () => true)
 }
 

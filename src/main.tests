@@ -385,3 +385,57 @@ test "an assignment and a change that contradicts it can't both be saved" {
     expect ann.get(skeleton).status() == 200
   })
 }
+
+// ## Candidates and exclusions
+
+fn labels_in(page: Reply) -> List<Text> {
+  List.filled_by(page.int_at("items.size"), at => page.text_at("items.{at}.bone.label"))
+}
+
+test "each loose bone is a candidate, or excluded with a reason" {
+  with_dig(ann => {
+    expect set_proportion("humerus/femur", "0.7", "0.9").status() == 204
+    record(ann, [
+      bone_json("F1", "femur", "left", 1800),
+      bone_json("F2", "femur", "left", 1800),
+      bone_json("F3", "femur", "right", 1800),
+      bone_json("H1", "humerus", "left", 1400),
+      bone_json("H2", "humerus", "left", 600),
+      bone_json("H3", "humerus", "left", 600, is_broken: true),
+      bone_json("H4", "humerus", "left", 1400, layer: 2),
+      bone_json("H5", "humerus", "left", 700, is_broken: true),
+    ])
+
+    skeleton = propose(ann, "A", ["F1"])
+    _ = propose(ann, "B", ["F3"])
+    expect labels_in(ann.get("{skeleton}/candidates")) == ["H1", "H3", "H5"]
+    excluded = ann.get("{skeleton}/exclusions")
+    expect labels_in(excluded) == ["F2", "H2", "H4"]
+    expect [0, 1, 2].map(at => excluded.text_at("items.{at}.reasons.0.code"))
+      == ["no_room", "too_short", "other_layer"]
+    expect labels_in(ann.get("{skeleton}/exclusions?type=femur")) == ["F2"]
+
+    // Now only another fragment has a place.
+    expect assign(ann, skeleton, "H3").status() == 204
+    left = ann.get("{skeleton}/candidates")
+    expect labels_in(left) == ["H5"] and left.json_at("items.0.could_join") == `["H3"]`
+    expect left.json_at("items.0.has_empty_place") == "false"
+
+    expect ann.get("{skeleton}/candidates?type=wing").status() == 400
+    expect ann.get("/skeletons/9/candidates").status() == 404
+  })
+}
+
+test "candidates come a page at a time, and the last page says so" {
+  with_dig(ann => {
+    for at in 0..8 {
+      record(ann, [bone_json("C{at}", "cervical", "midline", 600, layer: at % 2)])
+    }
+
+    skeleton = propose(ann, "A", ["C0"])
+    first = ann.get("{skeleton}/candidates?limit=2")
+    expect labels_in(first) == ["C2", "C4"]
+    last = ann.get("{skeleton}/candidates?limit=1&after={first.text_at("next")}")
+    expect labels_in(last) == ["C6"] and not last.body.contains("next")
+  })
+}

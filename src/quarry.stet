@@ -1,4 +1,5 @@
 // Reads the quarry's rows as the values that the rules work on.
+import error
 import sql { Row }
 import server/db { Tx }
 import ./access { Bones }
@@ -11,16 +12,24 @@ pub fn find_type(edit tx: Tx, name: Str) -> BoneType? {
   tx.one<BoneType>("select * from {access.bone_types()} where name = {name}")
 }
 
-// Every bone, beside its type's columns.
-pub fn all_bones() -> sql.Rows<Bone> {
+// This is for a request's `type` field, and fails with 400 if no type has that name.
+pub fn named_type(edit tx: Tx, name: Str) -> BoneType {
+  error.check_field("type", find_type(edit tx, name), "isn't a bone type")
+}
+
+// A loose bone has no skeleton. A skeleton's bones that have one `element` are joined as one bone.
+pub data Stored is Row { bone: Bone, skeleton_id: Int?, element: Int? }
+
+// Every bone, beside its type's columns, so `id` is the type's.
+pub fn all_bones() -> sql.Rows<Stored> {
   """
     select bone.*, bone_type.*
     from {access.bones()} join {access.bone_types()} on bone_type.id = bone.type_id
     """
 }
 
-pub fn find_bone(edit tx: Tx, label: Str) -> Bone? {
-  tx.one<Bone>("select * from {all_bones()} where label = {label}")
+pub fn find_bone(edit tx: Tx, label: Str) -> Stored? {
+  tx.one<Stored>("select * from {all_bones()} where label = {label}")
 }
 
 data ProportionRow is Row { type_id: Int, other_id: Int, proportion: Proportion }
@@ -34,17 +43,10 @@ pub fn all_types(edit tx: Tx) -> List<BoneType> {
   tx.all<BoneType>("select * from {access.bone_types()} order by name")
 }
 
-// A skeleton's bones that have the same `element` are joined as one bone.
-data Assigned is Row { bone: Bone, element: Int }
-
 // Adds the skeleton's bones one by one, so this fails with 409 if its rows break a rule.
 pub fn load_skeleton(edit tx: Tx, id: Int, take known: Proportions) -> Skeleton {
-  rows = tx.all<Assigned>("""
-    select bone.*, bone_type.*
-    from {access.bones()} join {access.bone_types()} on bone_type.id = bone.type_id
-    where skeleton_id = {id} order by element, label
-    """)
-
+  rows =
+    tx.all<Stored>("select * from {all_bones()} where skeleton_id = {id} order by element, label")
   var built = Skeleton(known)
   for at, pieces in rows.chunks_by(row => row.element) {
     for nth, piece in pieces {
@@ -57,13 +59,6 @@ pub fn load_skeleton(edit tx: Tx, id: Int, take known: Proportions) -> Skeleton 
 
 pub fn add_or_refuse(edit built: Skeleton, id: Int, bone: Bone, place: Place) {
   if not built.add(bone, place) { fail reasons.misfit(built, id, bone, place) }
-}
-
-// Returns none if the bone is loose.
-pub fn skeleton_holding(edit tx: Tx, label: Str) -> Int? {
-  tx.one<Int>(
-    "select skeleton_id from {access.bones()} where label = {label} and skeleton_id is not null"
-  )
 }
 
 // Call this after a write that could put a skeleton in the wrong. It fails with 409, and so undoes

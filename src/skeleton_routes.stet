@@ -91,9 +91,9 @@ data Assignment is Json { label: Label, joins: Label? = none }
 
 fn assign_bone(_: Member, edit tx: Tx, id: Int, wanted: Assignment) {
   _ = error.found(tx.find<Proposal>(access.skeletons(), id))
-  bone =
-    error.check_field("label", quarry.find_bone(edit tx, wanted.label), "isn't a recorded bone")
-  if quarry.skeleton_holding(edit tx, bone.label) is some(holder) {
+  stored = error.check_field("label", quarry.find_bone(edit tx, wanted.label), "isn't recorded")
+  bone = stored.bone
+  if stored.skeleton_id is some(holder) {
     fail error.conflict("that bone is already in skeleton {holder}", code: "not_loose")
   }
 

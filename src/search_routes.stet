@@ -1,0 +1,88 @@
+// The routes that sort the loose bones into a skeleton's candidates and its exclusions.
+import error
+import json { Json }
+import server/db { Page }
+import server/http
+import server/verbs { Verbs }
+import ./access { Member }
+import ./bones { Bone, Label, TypeName }
+import ./quarry
+import ./reasons { Reason }
+import ./skeleton { Skeleton }
+import ./verdicts
+import ./views { BoneRecord }
+
+pub fn add_routes(edit router: http.Router<Text>) {
+  router.read("GET /skeletons/:id/candidates", list_candidates)
+  router.read("GET /skeletons/:id/exclusions", list_exclusions)
+}
+
+type PageSize = Int where 1 <= it <= 100
+
+// A page's `next` is its last label.
+data Search { kind: TypeName? = none, after: Label? = none, limit: PageSize = 100 }
+Search is http.Query { kind as "type" }
+
+// It can take an empty place, or be another piece of any of the fragments in `could_join`.
+data Candidate is Json { bone: BoneRecord, has_empty_place: Bool, could_join: List<Label> }
+
+fn list_candidates(_: Member, request: http.Request, id: Int, search: Search) -> Page<Candidate> {
+  (built, loose) = load(id, search)
+  request.compute(() => {
+    page = first_page(loose, search.limit, bone => verdicts.is_candidate(built, bone))
+    Page { items: page.items.map(bone => candidate(built, bone)), next: page.next }
+  })
+}
+
+fn candidate(built: Skeleton, bone: Bone) -> Candidate {
+  places = verdicts.places(built, bone)
+  could_join = places.filter_map(place => match place {
+    :empty => none
+    :joining(at) => some(copy built.elements[at].pieces[0].label)
+  })
+
+  Candidate { bone: BoneRecord.of(bone), has_empty_place: places.has(:empty), could_join }
+}
+
+data Exclusion is Json { bone: BoneRecord, reasons: List<Reason> }
+
+fn list_exclusions(_: Member, request: http.Request, id: Int, search: Search) -> Page<Exclusion> {
+  (built, loose) = load(id, search)
+  request.compute(() => {
+    page = first_page(loose, search.limit, bone => not verdicts.is_candidate(built, bone))
+    Page { items: page.items.map(bone => exclusion(built, bone)), next: page.next }
+  })
+}
+
+fn exclusion(built: Skeleton, bone: Bone) -> Exclusion {
+  Exclusion {
+    bone: BoneRecord.of(bone),
+    reasons: reasons.explain(built.proportions, bone, verdicts.exclusions(built, bone)),
+  }
+}
+
+// Returns the skeleton, and the loose bones that are left to search, as they were at one moment.
+fn load(id: Int, search: Search) -> (Skeleton, List<Bone>) {
+  db.snapshot(tx => {
+    _ = error.found(tx.one<Int>("select id from {access.skeletons()} where id = {id}"))
+    var rows = quarry.all_bones().where("skeleton_id is null")
+    if search.kind is some(name) {
+      rows = rows.where("id = {quarry.named_type(edit tx, name).id}")
+    }
+
+    if search.after is some(label) { rows = rows.where("label > {label}") }
+    built = quarry.load_skeleton(edit tx, id, quarry.proportions(edit tx))
+    (built, tx.all<Bone>("select * from {rows} order by label"))
+  })
+}
+
+fn first_page(bones: [Bone], limit: PageSize, is_wanted: fn(Bone) -> Bool) -> Page<Bone> {
+  var items = List<Bone>()
+  for bone in bones {
+    if not is_wanted(bone) { continue }
+    if items.size == limit { return Page { next: copy items[limit - 1].label, items } }
+    items.push(bone)
+  }
+
+  Page { items, next: none }
+}

@@ -1,5 +1,6 @@
 // The routes by which excavators record bones.
 import error
+import format
 import json { Json }
 import sql { Row }
 import server/db { Page, Tx }
@@ -23,15 +24,17 @@ pub fn add_routes(edit router: http.Router<Text>) {
   router.change("DELETE /bones/:label", delete_bone)
 }
 
+// A loose bone has no `skeleton`.
+data BoneView is Json { record: format.Flat<BoneRecord>, skeleton: Int? }
+
+fn BoneView.of(stored: Stored) -> BoneView {
+  BoneView { record: format.Flat(BoneRecord.of(stored.bone)), skeleton: stored.skeleton_id }
+}
+
 data Filter { kind: TypeName? = none, layer: Layer? = none }
 Filter is http.Query { kind as "type" }
 
-fn list_bones(
-  _: Member,
-  edit tx: Tx,
-  filter: Filter,
-  paging: owned.Wanted<200>,
-) -> Page<BoneRecord> {
+fn list_bones(_: Member, edit tx: Tx, filter: Filter, paging: owned.Wanted<200>) -> Page<BoneView> {
   var rows = quarry.all_bones()
   if filter.kind is some(name) {
     rows = rows.where("id = {quarry.named_type(edit tx, name).id}")
@@ -39,11 +42,11 @@ fn list_bones(
 
   if filter.layer is some(layer) { rows = rows.where("layer = {layer}") }
   page = tx.page<Stored>(rows, "label", paging.page())
-  Page { items: page.items.map(each => BoneRecord.of(each.bone)), next: page.next }
+  Page { items: page.items.map(BoneView.of), next: page.next }
 }
 
-fn show_bone(_: Member, edit tx: Tx, label: Str) -> BoneRecord {
-  BoneRecord.of(error.found(quarry.find_bone(edit tx, label)).bone)
+fn show_bone(_: Member, edit tx: Tx, label: Str) -> BoneView {
+  BoneView.of(error.found(quarry.find_bone(edit tx, label)))
 }
 
 data Recorded is Json, Row { label: Id<Bones> }

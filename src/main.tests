@@ -301,7 +301,9 @@ test "a bone is in one skeleton until it's released, or that's deleted" {
     expect ann.delete("{second}/bones/F1").status() == 404
     expect ann.delete("{first}/bones/F1").status() == 204
     expect assign(ann, second, "F1").status() == 204
+    expect ann.get("/bones/F1").int_at("skeleton") == 2
     expect ann.delete(second).status() == 204
+    expect not ann.get("/bones/F1").body.contains("skeleton")
     expect assign(ann, first, "F1").status() == 204
   })
 }

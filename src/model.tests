@@ -45,3 +45,19 @@ pub fn is_in_proportion(parts: [List<Bone>]) -> Bool {
 fn full_lengths(bone: Bone) -> List<Int> {
   List.filled_by(if bone.is_broken { 10 } else { 1 }, step => bone.length_mm + 100 * step)
 }
+
+// Tries every way to share the bones out, joining fragments or not, and ignores proportions.
+pub fn can_share_out(bones: [Bone], herd: List<List<List<Bone>>>) -> Bool {
+  bone = bones.first() else return true
+  for which, parts in herd {
+    for at in 0..=parts.size {
+      var grown = copy herd
+      if at < parts.size { grown[which][at].push(bone) } else { grown[which].push([bone]) }
+      if is_one_animal(grown[which]) and can_share_out(bones[1..], grown) { return true }
+    }
+
+    if parts.is_empty() { break }  // The animals after this are empty too.
+  }
+
+  false
+}

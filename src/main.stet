@@ -12,6 +12,7 @@ import ./access { Role }
 import ./accounts
 import ./anatomy_routes
 import ./database
+import ./census_routes
 import ./search_routes
 import ./reasons
 import ./skeleton_routes
@@ -23,6 +24,7 @@ fn add_routes(edit router: http.Router<Text>) {
   bone_routes.add_routes(edit router)
   skeleton_routes.add_routes(edit router)
   search_routes.add_routes(edit router)
+  census_routes.add_routes(edit router)
   router.health("/healthz", () => true)
 }
 

@@ -441,3 +441,29 @@ test "candidates come a page at a time, and the last page says so" {
     expect labels_in(last) == ["C6"] and not last.body.contains("next")
   })
 }
+
+// ## The minimum
+
+test "the minimum cites the bones that prove it, loose or not" {
+  with_dig(ann => {
+    expect ann.get("/minimum").body == `{"animals":0,"evidence":[]}`
+    record(ann, [
+      bone_json("F1", "femur", "left", 1800),
+      bone_json("F2", "femur", "left", 700, is_broken: true),
+      bone_json("F3", "femur", "left", 900, is_broken: true),
+      bone_json("H1", "humerus", "right", 600, maturity: "juvenile"),
+      bone_json("C1", "cervical", "midline", 600, layer: 2),
+    ])
+
+    _ = propose(ann, "A", ["F1"])
+    minimum = ann.get("/minimum")
+    expect minimum.int_at("animals") == 4 and minimum.int_at("evidence.size") == 3
+    expect minimum.json_at("evidence.1")
+      == `{"animals":2,"layer":1,"type":"femur","side":"left","per_animal":1,"bones":["F1","F2"],`
+        + `"message":"Layer 1 has 2 of adult left femur, and one animal has 1, so that takes 2 animals."}`
+
+    // The fragment turns out to be a whole bone.
+    expect ann.patch("/bones/F3", `{"is_broken":false}`).status() == 204
+    expect ann.get("/minimum").int_at("animals") == 5
+  })
+}

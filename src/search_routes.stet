@@ -13,8 +13,11 @@ import ./verdicts
 import ./views { BoneRecord }
 
 pub fn add_routes(edit router: http.Router<Text>) {
-  router.read("GET /skeletons/:id/candidates", list_candidates)
-  router.read("GET /skeletons/:id/exclusions", list_exclusions)
+  // At worst a search compares every loose bone with every assigned one, which takes over a second.
+  router.with(http.Options { slow: :cut }, group => {
+    group.read("GET /skeletons/:id/candidates", list_candidates)
+    group.read("GET /skeletons/:id/exclusions", list_exclusions)
+  })
 }
 
 type PageSize = Int where 1 <= it <= 100

@@ -1,0 +1,139 @@
+#!/usr/bin/env python3
+"""Runs the built server with every quota full, and with many excavators at once."""
+import json
+import os
+import subprocess
+import time
+import urllib.error
+import urllib.request
+from concurrent.futures import ThreadPoolExecutor
+
+TOKEN = "the-admin-token-for-this-script"
+
+
+def call(method, path, body=None):
+    request = urllib.request.Request(
+        os.environ["URL"] + path,
+        method=method,
+        data=None if body is None else json.dumps(body).encode(),
+        headers={"Authorization": f"Bearer {TOKEN}", "Content-Type": "application/json"},
+    )
+    try:
+        reply = urllib.request.urlopen(request, timeout=60)
+    except urllib.error.HTTPError as refusal:
+        reply = refusal
+    return reply.status, json.loads(reply.read() or "null")
+
+
+def expect(status, method, path, body=None):
+    start = time.monotonic()
+    got, reply = call(method, path, body)
+    print(f"{time.monotonic() - start:6.2f} s  {got} {method} {path}", flush=True)
+    assert got == status, reply
+    return reply
+
+
+def at_once(calls):
+    with ThreadPoolExecutor(16) as pool:
+        return sorted(pool.map(lambda each: call(*each)[0], calls))
+
+
+# Filling the quarry through the routes would take minutes.
+def sql(statements):
+    script = statements + "; analyze bone, bone_type, proportion, skeleton"
+    subprocess.run(["psql", "-Xq", os.environ["DATABASE_URL"], "-c", script], check=True)
+
+
+def label(number):
+    return f"{number:040}"
+
+
+def bone(number):
+    return {"label": label(number), "type": "t1", "side": "left", "length_mm": 1000,
+            "is_broken": False, "maturity": "adult", "layer": 0}
+
+
+def many_excavators():
+    expect(204, "PUT", "/bone-types/t1", {"is_paired": True, "count": 5})
+    statuses = at_once([("POST", "/bones", bone(n)) for n in range(200)])
+    assert statuses == [201] * 200, statuses
+
+    expect(201, "POST", "/skeletons", {"name": "first"})
+    statuses = at_once([("POST", "/skeletons/1/bones", {"label": label(n)}) for n in range(64)])
+    assert statuses == [204] * 5 + [409] * 59, statuses
+    assert expect(200, "GET", "/minimum")["animals"] == 40
+
+
+def full_quarry():
+    # Skeleton 1 has 999 whole bones of five types, and they all have proportions to each other.
+    sql("""
+        delete from bone;
+        update bone_type set count = 200;
+        insert into bone_type select n, 't' || n, true, 200 from generate_series(2, 500) n;
+        select setval('bone_type_id_seq', 500);
+        insert into proportion select a, b, 0.5, 2
+          from generate_series(1, 500) a, generate_series(1, 500) b where a <= b order by b, a limit 5000;
+        insert into skeleton (name) select n::text from generate_series(2, 1000) n;
+        insert into bone select lpad(n::text, 40, '0'), n % 5 + 1, 'right', 1000, false, 'adult', 0,
+          case when n < 1000 then 1 end, case when n < 1000 then n end from generate_series(1, 49900) n;
+        update bone set side = 'left' where skeleton_id is null
+        """)
+    statuses = at_once([("POST", "/bones", bone(n)) for n in range(49901, 50021)])
+    assert statuses == [201] * 100 + [409] * 20, statuses
+    assert expect(409, "POST", "/bones", bone(60000))["code"] == "full"
+    assert expect(409, "POST", "/skeletons", {"name": "more"})["code"] == "full"
+    assert expect(409, "PUT", "/bone-types/more", {"is_paired": True, "count": 1})["code"] == "full"
+    assert expect(409, "PUT", "/proportions/t499/t500", {"min": 1, "max": 2})["code"] == "full"
+    expect(204, "POST", "/skeletons/1/bones", {"label": label(1000)})
+    assert expect(409, "POST", "/skeletons/1/bones", {"label": label(1001)})["code"] == "full"
+    assert len(expect(200, "GET", "/proportions")["items"]) == 5000
+    assert len(expect(200, "GET", "/bones?type=t2")["items"]) == 200
+    assert len(expect(200, "GET", "/skeletons/1")["elements"]) == 1000
+    assert expect(200, "GET", "/minimum")["animals"] == 50  # Nearly 10,000 of each type are left ones.
+
+    # Every loose bone is a candidate, so the search for exclusions compares every pair.
+    assert len(expect(200, "GET", "/skeletons/1/candidates")["items"]) == 100
+    assert expect(200, "GET", "/skeletons/1/exclusions")["items"] == []
+    statuses = at_once([("GET", "/skeletons/1/exclusions"), ("GET", "/minimum")] * 4)
+    assert statuses == [200] * 8, statuses
+
+    # Now each clashes with every bone of the skeleton, in three ways.
+    sql("update bone set layer = 1, maturity = 'juvenile', length_mm = 1 where skeleton_id is null")
+    assert expect(200, "GET", "/skeletons/1/candidates")["items"] == []
+    excluded = expect(200, "GET", "/skeletons/1/exclusions")["items"]
+    assert [sum(len(reason["bones"]) for reason in each["reasons"]) for each in excluded] == [3000] * 100
+
+    # Fifty full skeletons all have to be checked again.
+    sql("""delete from bone;
+           insert into bone select lpad(n::text, 40, '0'), n % 5 + 1, 'left', 1000, false, 'adult', 0,
+             (n - 1) / 1000 + 1, n from generate_series(1, 50000) n""")
+    expect(204, "PUT", "/proportions/t1/t2", {"min": 0.9, "max": 1.1})
+    expect(204, "PUT", "/bone-types/t1", {"is_paired": True, "count": 200})
+    expect(204, "PATCH", f"/bones/{label(7)}", {"length_mm": 1001})
+    expect(204, "DELETE", "/skeletons/1")
+
+    # Fragments of every side and maturity, in every layer.
+    sql("""update bone set skeleton_id = null, element = null, is_broken = true,
+           side = (array['left', 'right', 'unknown'])[label::int % 3 + 1],
+           maturity = (array['juvenile', 'subadult', 'adult', 'unknown'])[label::int % 4 + 1],
+           layer = label::int / 12 % 1000, type_id = label::int / 12000 + 1""")
+    assert expect(200, "GET", "/minimum")["animals"] == 3000
+
+
+def wait_until_up():
+    for _ in range(300):
+        try:
+            return urllib.request.urlopen(os.environ["URL"] + "/healthz", timeout=5).close()
+        except OSError:
+            time.sleep(0.1)
+    raise SystemExit("the server didn't start")
+
+
+server = subprocess.Popen([os.environ["PROGRAM"]], env={**os.environ, "ADMIN_TOKEN": TOKEN})
+try:
+    wait_until_up()
+    many_excavators()
+    full_quarry()
+finally:
+    server.terminate()
+    server.wait()

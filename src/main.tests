@@ -2,6 +2,7 @@
 import json
 import keys { FakeKeys }
 import tasks
+import server/access_test { Customer }
 import server/db { Schema }
 import server/scenarios { Reply, TestClient, anonymous, as_user }
 import server/test_db
@@ -466,4 +467,51 @@ test "the minimum cites the bones that prove it, loose or not" {
     expect ann.patch("/bones/F3", `{"is_broken":false}`).status() == 204
     expect ann.get("/minimum").int_at("animals") == 5
   })
+}
+
+// ## Access
+
+fn set_up_excavator(name: Str) -> Customer {
+  (excavator, prefix) = (add_excavator(name), name.upper_ascii())
+  _ = set_type("femur", true, 1)
+  _ = set_type("humerus", true, 1)
+  _ = set_type("cervical", false, 2)
+  _ = set_type("spare-{name}", false, 1)
+  _ = set_type("gone-{name}", false, 1)
+  _ = lead().delete("/bone-types/gone-{name}")
+  _ = set_proportion("humerus/femur", "0.7", "0.9")
+  record(excavator, [
+    bone_json("{prefix}-1", "femur", "left", 1800),
+    bone_json("{prefix}-2", "femur", "left", 1800),
+    bone_json("{prefix}-3", "femur", "right", 900, is_broken: true),
+    bone_json("{prefix}-4", "femur", "right", 900, is_broken: true),
+    bone_json("{prefix}-5", "cervical", "midline", 600),
+  ])
+
+  _ = excavator.patch("/bones/{prefix}-5", `{"side":"midline"}`)
+  for side in ["right", "unknown", "left"] {
+    _ = excavator.patch("/bones/{prefix}-2", bone_json("{prefix}-2", "femur", side, 1800))
+  }
+
+  skeleton = propose(excavator, name, ["{prefix}-1", "{prefix}-3"])
+  _ = assign(excavator, skeleton, "{prefix}-4", joins: "{prefix}-3")
+  _ = assign(excavator, skeleton, "{prefix}-5")
+  _ = excavator.delete("{skeleton}/bones/{prefix}-5")
+  Customer {
+    people: [excavator],
+    never_changes: [
+      ([excavator], "select account::text from account"),
+      ([excavator], "select bone_type::text from bone_type"),
+      ([excavator], "select proportion::text from proportion"),
+    ],
+    refused: [(excavator, "DELETE /bones/:label")],
+    staff: [lead()],
+    staff_only: ["/accounts/*", "/bone-types/:name", "/proportions/:name/:to"],
+  }
+}
+
+// This finds each route by itself, including any that are added later.
+test "no route lets a stranger in, or an excavator do a lead's work" {
+  set_time_limit(5m)
+  access_test.run(with_server, set_up_excavator, [:shared("/*")], read_rows: test_db.rows)
 }

@@ -15,6 +15,15 @@ pub type Proportions = Map<(Int, Int), Proportion>
 pub type Clash = other_layer | other_maturity | too_long | too_short
 
 pub fn has_clash(clash: Clash, proportions: Proportions, bone: Bone, other: Bone) -> Bool {
+  claim result == match clash {
+    :other_layer => bone.layer != other.layer
+    :other_maturity => bone.maturity != other.maturity
+      and bone.maturity is not :unknown
+      and other.maturity is not :unknown
+    :too_long => is_over_max(proportions, bone, other) or is_under_min(proportions, other, bone)
+    :too_short => is_under_min(proportions, bone, other) or is_over_max(proportions, other, bone)
+  }
+
   match clash {
     :other_layer => bone.layer != other.layer
     :other_maturity => maturities_differ(bone.maturity, other.maturity)
@@ -78,9 +87,17 @@ fn is_too_long(proportions: Proportions, bone: Bone, other: Bone) -> Bool {
 // ## What's claimed
 
 spec fn are_in_proportion(proportions: Proportions, a: Bone, b: Bone) -> Bool {
-  proportion = proportions.get((a.kind.id, b.kind.id)) else return true
-  (a.is_broken or proportion.min.units * b.length_mm <= 1000 * a.length_mm)
-    and (b.is_broken or 1000 * a.length_mm <= proportion.max.units * b.length_mm)
+  not is_under_min(proportions, a, b) and not is_over_max(proportions, a, b)
+}
+
+spec fn is_under_min(proportions: Proportions, a: Bone, b: Bone) -> Bool {
+  proportion = proportions.get((a.kind.id, b.kind.id)) else return false
+  not a.is_broken and 1000 * a.length_mm < proportion.min.units * b.length_mm
+}
+
+spec fn is_over_max(proportions: Proportions, a: Bone, b: Bone) -> Bool {
+  proportion = proportions.get((a.kind.id, b.kind.id)) else return false
+  not b.is_broken and 1000 * a.length_mm > proportion.max.units * b.length_mm
 }
 
 // Two bones that belonged together still do after one is broken, however little is left of it.

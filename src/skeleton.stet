@@ -78,6 +78,10 @@ pub fn Skeleton.add(edit self, bone: Bone, place: Place) -> Bool {
     any element in @elements { element.pieces.has(bone) }
   }
 
+  claim every at, element in old @elements {
+    at < @elements.size and every piece in element.pieces { @elements[at].pieces.has(piece) }
+  }
+
   if not (@has_place(bone, place) and @is_compatible_with(bone)) { return false }
   match place {
     :empty => @elements.push(Element { kind: bone.kind, side: bone.side, pieces: [bone] })

@@ -31,6 +31,7 @@ pub fn places(skeleton: Skeleton, bone: Bone) -> List<Place> {
 // Every reason why a bone isn't a candidate. Room is only one if there's none anywhere.
 pub fn exclusions(skeleton: Skeleton, bone: Bone) -> List<Objection> {
   claim result.is_empty() == is_candidate(skeleton, bone)
+  claim every objection in result { cites_truly(objection, skeleton, bone) }
 
   objections(skeleton, bone, places(skeleton, bone).first() else :empty)
 }
@@ -38,6 +39,7 @@ pub fn exclusions(skeleton: Skeleton, bone: Bone) -> List<Objection> {
 // Every reason why a bone can't be put in one place.
 pub fn objections(skeleton: Skeleton, bone: Bone, place: Place) -> List<Objection> {
   claim result.is_empty() == (skeleton.has_place(bone, place) and skeleton.is_compatible_with(bone))
+  claim every objection in result { cites_truly(objection, skeleton, bone) }
 
   clashing = clashes(skeleton.proportions, bone, pieces_of(skeleton.elements))
   if skeleton.has_place(bone, place) { return clashing }
@@ -85,4 +87,13 @@ fn pieces_of(elements: [Element]) -> List<Bone> {
   }
 
   elements.flat_map(element => copy element.pieces)
+}
+
+// A clash cites some of the skeleton's bones, and is true of each.
+spec fn cites_truly(objection: Objection, skeleton: Skeleton, bone: Bone) -> Bool {
+  :clash(clash) = objection.cause else return true
+  not objection.others.is_empty() and every other in objection.others {
+    has_clash(clash, skeleton.proportions, bone, other)
+      and any element in skeleton.elements { element.pieces.has(other) }
+  }
 }

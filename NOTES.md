@@ -17,3 +17,14 @@
 7. Only the dig's team sees or changes anything, and only a lead changes bone types, proportions and accounts.
 
 ## Other rules
+- An unknown side or maturity may be any. The minimum is a lower bound, and where those are unknown the true least number can be higher.
+- The minimum counts every bone, in a skeleton or not, and doesn't depend on the skeletons. Of fragments that could be one bone, it cites one.
+- Each fragment takes a place of its own in a skeleton, unless it's assigned as joining another.
+- Candidates are each compared with the skeleton, and not with one another.
+- A proportion includes both of its ends, which are 0.001 to 1000. Types that have none may have any lengths.
+- A pair of types has one proportion, so setting `b/a` replaces `a/b`. A type's proportion to itself holds both ways round, and needs min < 1 < max.
+- A type that has bones can't be deleted, or change between paired and unpaired. Deleting a type deletes its proportions.
+- A label is 1 to 40 capital letters, digits or hyphens, and can't be changed. A type's name is 1 to 60 lower-case letters, digits or hyphens. A skeleton's name is unique.
+- Every field of a bone is required. A length is 1 to 20,000 whole millimeters, a layer is a number from 0 to 999, and a type's count is 1 to 200.
+- Anyone on the team may correct any bone, and change or delete any skeleton. Deleting a bone takes it out of its skeleton.
+- The quotas are 50,000 bones, 500 types, 5,000 proportions, 1,000 skeletons and 1,000 pieces in a skeleton. A write past one gets a 409 with the code `full`.

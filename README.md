@@ -1,3 +1,73 @@
 # Which Bones Belong Together
 
 A dig's HTTP service, on Postgres. It finds which fossil bones could come from the same animal, and how many animals the quarry must contain at least.
+
+## Running it
+Build it with `stet release`, which writes the program to out/. It needs Postgres 14 or later, and makes its own tables.
+
+| Setting | |
+|-|-|
+| `DATABASE_URL` | A Postgres URL |
+| `ADMIN_TOKEN` | The first lead's bearer token, of 16 bytes or more |
+| `HOST`, `PORT` | Where it listens, which is 127.0.0.1:8080 unless you say |
+| `HOSTS` | The names that it's called by, if it has any |
+
+With the server running on an empty database, and `ADMIN_TOKEN` set in your shell:
+
+```sh
+call() { curl -s -X "$1" "127.0.0.1:8080$2" -H "Authorization: Bearer $ADMIN_TOKEN" ${3:+--json} ${3:+"$3"}; echo; }
+
+# An animal has one femur and one humerus on each side. A humerus is 0.7 to 0.9 of a femur.
+call PUT /bone-types/femur '{"is_paired":true,"count":1}'
+call PUT /bone-types/humerus '{"is_paired":true,"count":1}'
+call PUT /proportions/humerus/femur '{"min":0.7,"max":0.9}'
+
+call POST /bones '{"label":"PQ-1","type":"femur","side":"left","length_mm":1900,"is_broken":false,"maturity":"adult","layer":3}'
+call POST /bones '{"label":"PQ-2","type":"humerus","side":"left","length_mm":1100,"is_broken":false,"maturity":"adult","layer":3}'
+call POST /bones '{"label":"PQ-3","type":"humerus","side":"left","length_mm":800,"is_broken":true,"maturity":"unknown","layer":3}'
+
+call POST /skeletons '{"name":"The big one"}'
+call POST /skeletons/1/bones '{"label":"PQ-1"}'
+call GET /skeletons/1/candidates   # PQ-3, which may have been long enough before it broke
+call GET /skeletons/1/exclusions   # PQ-2, which is too short for PQ-1
+call GET /minimum                  # 2 animals, since PQ-2 and PQ-3 are both left humeri
+```
+
+## Routes
+Each takes a bearer token, apart from `GET /healthz`. The whole team shares the quarry, and only a lead may use the routes marked ★.
+
+| Route | What it does |
+|-|-|
+| `POST /accounts` ★ | Adds `{name, role}`, where the role is `excavator` or `lead` |
+| `POST /accounts/:id/token` ★ | Returns a new token for the account, and ends its last one |
+| `GET /bone-types`, `PUT` ★ or `DELETE` ★ `/bone-types/:name` | `{is_paired, count}` says that one animal has `count` of these, on each side if they're paired |
+| `GET /proportions`, `PUT` ★ or `DELETE` ★ `/proportions/:type/:to` | `{min, max}` bounds the length of a `type` over that of a `to`, to three places. `femur/femur` says how alike the two femora are |
+| `POST /bones` | Records a bone, as above. Its side is `left`, `right` or `unknown`, or `midline` if its type is unpaired. Its maturity is `juvenile`, `subadult`, `adult` or `unknown` |
+| `GET /bones`, `GET /bones/:label` | Shows bones, each with its `skeleton` unless it's loose. The list takes `type` and `layer` |
+| `PATCH` or `DELETE` ★ `/bones/:label` | Corrects some of a bone's fields, or deletes it |
+| `POST` or `GET /skeletons` | Proposes an empty skeleton, `{name}`, or lists them |
+| `GET` or `DELETE /skeletons/:id` | Shows its bones and its gaps, or deletes it and makes its bones loose |
+| `POST /skeletons/:id/bones` | Assigns `{label}`. Add `joins`, the label of a fragment that's there, if this is another piece of that bone |
+| `DELETE /skeletons/:id/bones/:label` | Makes a bone loose again |
+| `GET /skeletons/:id/candidates` | The loose bones that fit. Each says whether it `has_empty_place`, and which fragments it `could_join`. Takes `type` |
+| `GET /skeletons/:id/exclusions` | The other loose bones, each with all of its `reasons`. Takes `type` |
+| `GET /minimum` | The least number of `animals`, and the `evidence`: groups of repeated bones, whose own numbers add up to it |
+
+A reason has a `message`, the `bones` that stand in the way, and a `code`: `no_room`, `other_layer`, `other_maturity`, `too_long`, `too_short`, or for a join `not_one_bone`. A write that would break a skeleton gets a 409 with the code `does_not_fit`, and the same reasons.
+
+Lists of bones, skeletons, candidates and exclusions come in pages. They take `limit`, and if a reply has `next`, pass that as `after`. A write that's sent again with the same `Idempotency-Key` header isn't done twice. A request for a token is the exception, and always gets a new one.
+
+## What's proved, and what's tested
+These are proved of the rules, for all bones and proportions:
+- A skeleton never holds more of a bone than one animal has, in all or on one side. Only fragments that could be one bone share a place.
+- Every two bones in a skeleton are compatible: they're from one layer, their maturities aren't known to differ, and their lengths are in proportion.
+- A broken bone is never too short, and breaking a bone never separates it from one that it belonged with.
+- A bone is a candidate exactly when the skeleton would accept it in some place. Any other gets at least one reason, and a reason about layer, maturity or length is true of each bone that it cites.
+- The minimum is never too high. However the bones are shared out among skeletons, and whichever fragments are joined, it takes at least that many. It only cites recorded bones, and no two in a group could be one bone.
+
+These are only tested:
+- That a skeleton isn't called full when it has room, and that the minimum is as high as it could be when every side and maturity is known. Both are compared with a brute-force model.
+- Reading and saving rows, paging, the gaps, the wording of reasons and which bones a `no_room` cites.
+- Who may use each route, and that simultaneous requests can't break a skeleton.
+
+A stored skeleton is checked against the rules each time it's read, and again whenever one of its bones, types or proportions changes. The database itself keeps labels unique, and a bone in one skeleton. test/full_quarry.py, which needs Python and psql, runs the built server with every quota full.

@@ -19,7 +19,7 @@ pub fn evidence(bones: [Bone]) -> List<Repeat> {
   var found = List<Repeat>()
   layers = bones.group_by(bone => bone.layer)
   for _, in_layer in layers {
-    invariant if has_no_duplicates(bones) { is_evidence(found, bones) }
+    // What's been found is from earlier layers, so it shares no animal with this one.
     invariant if has_no_duplicates(bones) {
       every repeat in found {
         every bone in repeat.bones { not _rest.has(bone.layer) }
@@ -63,14 +63,8 @@ fn best_repeat(bones: [Bone]) -> List<Repeat> {
 
   var best = List<Repeat>()
   for kind, of_kind in bones.group_by(bone => copy bone.kind) {
-    invariant best.size <= 1
-    invariant if has_no_duplicates(bones) {
-      every repeat in best { is_repeat(repeat, bones) }
-    }
-
     prove if has_no_duplicates(bones) { has_no_duplicates(of_kind) }
     for side in kind.known_sides() {
-      invariant best.size <= 1
       invariant if has_no_duplicates(bones) {
         every repeat in best { is_repeat(repeat, bones) }
       }

@@ -10,8 +10,6 @@ pub proof fn no_smaller_herd(quarry: [Bone], herd: [Skeleton]) {
   require quarry.all_distinct(bone => bone.label), every bone in quarry { is_in_herd(bone, herd) }
   claim census.minimum(census.evidence(quarry)) <= herd.size
 
-  prove has_no_duplicates(quarry)
-
   animals_add_up(census.evidence(quarry), quarry, herd)
 }
 
@@ -60,6 +58,8 @@ proof fn herd_holds_few(repeat: Repeat, quarry: [Bone], herd: [Skeleton]) {
   rest = herd[..herd.size - 1]
   herd_holds_few(repeat, quarry, rest)
   elements_hold_one_each(repeat, quarry, last.elements)
+
+  // This is where a skeleton's limit on each bone comes in.
   prove repeat.bones.count(bone => is_in(bone, last.elements))
     <= repeat.kind.per_animal(repeat.side)
   count_of_either(

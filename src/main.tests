@@ -309,6 +309,19 @@ test "a bone is in one skeleton until it's released, or that's deleted" {
   })
 }
 
+test "deleting a skeleton leaves those before and after it alone" {
+  with_dig(ann => {
+    labels = ["F1", "F2", "F3"]
+    record(ann, labels.map(label => bone_json(label, "femur", "left", 1800)))
+    skeletons = labels.map(label => propose(ann, label, [label]))
+    expect ann.delete(skeletons[1]).status() == 204
+    expect ann.get("/skeletons").json_at("items") == `[{"id":1,"name":"F1"},{"id":3,"name":"F3"}]`
+    expect ann.get("/bones/F1").int_at("skeleton") == 1
+    expect not ann.get("/bones/F2").body.contains("skeleton")
+    expect ann.get("/bones/F3").int_at("skeleton") == 3
+  })
+}
+
 test "of two assignments at once that can't both stand, one is refused" {
   with_dig(ann => {
     record(ann, [
@@ -371,6 +384,29 @@ test "a count or a proportion that would break a skeleton is refused" {
     expect ann.get("/bone-types").int_at("items.0.count") == 2
     expect ann.get("/proportions").json_at("items")
       == `[{"type":"cervical","to":"femur","min":0.300,"max":0.400}]`
+  })
+}
+
+test "a count or a proportion is refused, whichever of several skeletons it would break" {
+  with_dig(ann => {
+    odd = each(1..=3)
+    for id in 1..=3 {
+      record(ann, [
+        bone_json("F{id}", "femur", "left", if id == odd { 1000 } else { 1800 }),
+        bone_json("C{id}", "cervical", "midline", 600),
+      ])
+
+      _ = propose(ann, "S{id}", ["F{id}", "C{id}"])
+    }
+
+    record(ann, [bone_json("C4", "cervical", "midline", 600)])
+    expect assign(ann, "/skeletons/{odd}", "C4").status() == 204
+    for refusal in [
+      set_type("cervical", false, 1),
+      set_proportion("cervical/femur", "0.3", "0.4"),
+    ] {
+      expect refusal.text_at("code") == "does_not_fit" and refusal.int_at("skeleton") == odd
+    }
   })
 }
 
@@ -443,6 +479,20 @@ test "candidates come a page at a time, and the last page says so" {
   })
 }
 
+test "exclusions come a page at a time too" {
+  with_dig(ann => {
+    for at in 0..6 {
+      record(ann, [bone_json("C{at}", "cervical", "midline", 600, layer: at % 2)])
+    }
+
+    skeleton = propose(ann, "A", ["C0"])
+    first = ann.get("{skeleton}/exclusions?limit=2")
+    expect labels_in(first) == ["C1", "C3"]
+    last = ann.get("{skeleton}/exclusions?limit=2&after={first.text_at("next")}")
+    expect labels_in(last) == ["C5"] and not last.body.contains("next")
+  })
+}
+
 // ## The minimum
 
 test "the minimum cites the bones that prove it, loose or not" {
@@ -466,6 +516,20 @@ test "the minimum cites the bones that prove it, loose or not" {
     // The fragment turns out to be a whole bone.
     expect ann.patch("/bones/F3", `{"is_broken":false}`).status() == 204
     expect ann.get("/minimum").int_at("animals") == 5
+  })
+}
+
+test "bones of unknown side or maturity count toward the minimum" {
+  with_dig(ann => {
+    (side, maturity) = each(("unknown", "adult"), ("left", "unknown"), ("unknown", "unknown"))
+    record(
+      ann,
+      ["F1", "F2", "F3"].map(label => bone_json(label, "femur", side, 1800, maturity: maturity)),
+    )
+
+    minimum = ann.get("/minimum")
+    expect minimum.int_at("animals") == if side == "left" { 3 } else { 2 }
+    expect minimum.json_at("evidence.0.bones") == `["F1","F2","F3"]`
   })
 }
 

@@ -6,6 +6,7 @@ import server/access_test { Customer }
 import server/db { Schema }
 import server/scenarios { Reply, TestClient, anonymous, as_user }
 import server/test_db
+import ./drawn_requests
 
 with scenarios
 
@@ -531,6 +532,13 @@ test "bones of unknown side or maturity count toward the minimum" {
     expect minimum.int_at("animals") == if side == "left" { 3 } else { 2 }
     expect minimum.json_at("evidence.0.bones") == `["F1","F2","F3"]`
   })
+}
+
+// ## Against a model
+
+test "the server answers drawn requests as a plain model of the dig does" (seed: u64) {
+  set_time_limit(2m)
+  with_server(() => drawn_requests.run(lead(), seed))
 }
 
 // ## Access

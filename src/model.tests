@@ -27,19 +27,16 @@ fn can_give_sides(parts: [List<Bone>], taken: List<(Int, Side)>) -> Bool {
   })
 }
 
-// This is for the proportions in samples.tests, and looks for full lengths that meet them.
-pub fn is_in_proportion(parts: [List<Bone>]) -> Bool {
-  all = parts.flat_map(pieces => copy pieces)
-  all.all(a => all.all(b => {
-    if b.kind.name != "femur" or a.label == b.label { return true }
-    (low, high) = match a.kind.name {
-      "humerus" => (7, 9)
-      "femur" => (9, 11)
-      else => return true
-    }
+// A bone of the type named `kind` is `low` to `high` tenths as long as one of `to`.
+pub data Tenths { kind: Text, to: Text, low: Int, high: Int }
 
-    full_lengths(a).any(x => full_lengths(b).any(y => low * y <= 10 * x <= high * y))
-  }))
+// This looks for full lengths that meet the proportions. It's for the lengths in samples.tests.
+pub fn is_in_proportion(proportions: [Tenths], parts: [List<Bone>]) -> Bool {
+  all = parts.flat_map(pieces => copy pieces)
+  proportions.all(wanted => all.all(a => all.all(b => {
+    if a.kind.name != wanted.kind or b.kind.name != wanted.to or a.label == b.label { return true }
+    full_lengths(a).any(x => full_lengths(b).any(y => wanted.low * y <= 10 * x <= wanted.high * y))
+  })))
 }
 
 fn full_lengths(bone: Bone) -> List<Int> {

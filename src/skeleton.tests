@@ -1,4 +1,4 @@
-import ./model
+import ./model { Tenths }
 import ./samples { Find, bones_of, broken, cervical, femur, humerus, proportions, whole }
 
 test "each side has its own room, and a bone of unknown side takes up either" {
@@ -41,6 +41,11 @@ test "a join can't turn a fragment into a second left femur" {
 }
 
 test "a bone is accepted exactly where the model allows it" (finds: List<Find>) {
+  tenths = [
+    Tenths { kind: "humerus", to: "femur", low: 7, high: 9 },
+    Tenths { kind: "femur", to: "femur", low: 9, high: 11 },
+  ]
+
   var skeleton = Skeleton(proportions()), parts = List<List<Bone>>()
   for bone in bones_of(finds) {
     // Try to join each element, and then an empty place.
@@ -49,7 +54,7 @@ test "a bone is accepted exactly where the model allows it" (finds: List<Find>) 
       var grown = copy parts
       if is_joining { grown[at].push(bone) } else { grown.push([bone]) }
 
-      is_allowed = model.is_one_animal(grown) and model.is_in_proportion(grown)
+      is_allowed = model.is_one_animal(grown) and model.is_in_proportion(tenths, grown)
       expect skeleton.add(bone, if is_joining { :joining(at) } else { :empty }) == is_allowed
       if is_allowed {
         parts = grown

@@ -1,0 +1,151 @@
+// A plain model of what the server keeps, and how it answers a write. It makes each write on a
+// copy, and keeps that only if every skeleton is still one animal.
+import ./bones { Bone, BoneType }
+import ./model { Tenths }
+import ./views { BoneRecord }
+
+pub type Write =
+  | set_type(name: Text, is_paired: Bool, count: Int)
+  | delete_type(Text)
+  | set_proportion(Tenths)
+  | delete_proportion(kind: Text, to: Text)
+  | record(BoneRecord)
+  | correct(BoneRecord)
+  | delete_bone(Text)
+  | propose
+  | delete_skeleton(Int)
+  | assign(id: Int, label: Text, joins: Text?)
+  | release(id: Int, label: Text)
+
+// A conflict has its code.
+pub type Answer = done | invalid | not_found | conflict(Text)
+
+pub data Dig {
+  kinds: Map<Text, BoneType> = Map(),
+  proportions: List<Tenths> = [],
+  records: Map<Text, BoneRecord> = Map(),
+  skeletons: Map<Int, List<List<Text>>> = Map(),  // Each inner list labels the pieces of one bone.
+  last_id: Int = 0,
+}
+
+pub fn Dig.write(edit self, write: Write) -> Answer {
+  var changed = copy self
+  answer = changed.write_unchecked(write)
+  if answer is not :done { return answer }
+  if not changed.skeletons.all((id, _) => changed.is_one_animal(changed.parts(id))) {
+    return :conflict("does_not_fit")
+  }
+
+  self = changed
+  :done
+}
+
+fn Dig.write_unchecked(edit self, write: Write) -> Answer {
+  match write {
+    :set_type(name, is_paired, count) => {
+      if @has_bones_of(name) and @kinds[name].is_paired != is_paired {
+        return :conflict("type_in_use")
+      }
+
+      @kinds[name] = BoneType { id: Int(name[0]), name, is_paired, count }
+    }
+    :delete_type(name) => {
+      if @has_bones_of(name) { return :conflict("type_in_use") }
+      _ = @kinds.swap_remove(name) else return :not_found
+      @proportions.retain(each => each.kind != name and each.to != name)
+    }
+    :set_proportion(new) => {
+      if not (@kinds.has(new.kind) and @kinds.has(new.to)) { return :not_found }
+      if new.kind == new.to and not (new.low < 10 < new.high) { return :invalid }
+      @proportions.retain(each => not is_between(each, new.kind, new.to))
+      @proportions.push(new)
+    }
+    :delete_proportion(kind, to) => {
+      at = @proportions.find_where(each => is_between(each, kind, to)) else return :not_found
+      @proportions.remove(at)
+    }
+    :record(new) => {
+      if not @makes_sense(new) { return :invalid }
+      if @records.has(new.label) { return :conflict("label_taken") }
+      @records[new.label] = new
+    }
+    :correct(new) => {
+      if not @records.has(new.label) { return :not_found }
+      if not @makes_sense(new) { return :invalid }
+      @records[new.label] = new
+    }
+    :delete_bone(label) => {
+      _ = @records.swap_remove(label) else return :not_found
+      @make_loose(label)
+    }
+    :propose => {
+      @last_id += 1
+      @skeletons[@last_id] = []
+    }
+    :delete_skeleton(id) => _ = @skeletons.swap_remove(id) else return :not_found
+    :assign(id, label, joins) => return @assign(id, label, joins)
+    :release(id, label) => {
+      if @holder(label) != id { return :not_found }
+      @make_loose(label)
+    }
+  }
+
+  :done
+}
+
+fn Dig.assign(edit self, id: Int, label: Str, joins: Text?) -> Answer {
+  if not @skeletons.has(id) { return :not_found }
+  if not @records.has(label) { return :invalid }
+  if @holder(label) is not none { return :conflict("not_loose") }
+
+  edit parts = @skeletons[id]
+  if joins is some(other) {
+    at = parts.find_where(labels => labels.has(other)) else return :invalid
+    parts[at].push(label)
+    parts[at].sort()
+  } else {
+    parts.push([label])
+  }
+
+  :done
+}
+
+fn Dig.make_loose(edit self, label: Str) {
+  edit parts = @skeletons[@holder(label) else return]
+  for edit labels in parts { labels.retain(each => each != label) }
+  parts.retain(labels => not labels.is_empty())
+}
+
+fn Dig.has_bones_of(self, name: Str) -> Bool { @records.any((_, record) => record.kind == name) }
+
+fn Dig.makes_sense(self, record: BoneRecord) -> Bool {
+  kind = @kinds.get(record.kind) else return false
+  if kind.is_paired { record.side is not :midline } else { record.side is :midline }
+}
+
+fn is_between(proportion: Tenths, a: Str, b: Str) -> Bool {
+  (proportion.kind == a and proportion.to == b) or (proportion.kind == b and proportion.to == a)
+}
+
+// ## Reading it
+
+pub fn Dig.holder(self, label: Str) -> Int? {
+  for id, parts in @skeletons {
+    if parts.any(labels => labels.has(label)) { return id }
+  }
+
+  none
+}
+
+pub fn Dig.bone(self, label: Str) -> Bone {
+  BoneRecord { kind, side, length_mm, is_broken, maturity, layer, .. } = @records[label]
+  Bone { label, kind: @kinds[kind], side, length_mm, is_broken, maturity, layer }
+}
+
+pub fn Dig.parts(self, id: Int) -> List<List<Bone>> {
+  @skeletons[id].map(labels => labels.map(label => @bone(label)))
+}
+
+fn Dig.is_one_animal(self, parts: [List<Bone>]) -> Bool {
+  model.is_one_animal(parts) and model.is_in_proportion(@proportions, parts)
+}

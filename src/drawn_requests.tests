@@ -1,0 +1,169 @@
+// Sends the server a drawn sequence of writes, and compares its replies with dig_model's.
+import format
+import json { Json }
+import random { Rng }
+import server/scenarios { Reply, TestClient }
+import ./bones { Maturity, Side }
+import ./dig_model { Answer, Dig, Write }
+import ./model { Tenths }
+import ./views { BoneRecord }
+
+const type_names: List<Text> = ["cervical", "femur", "rib"]
+
+pub fn run(lead: TestClient, seed: u64) {
+  var rng = random.new(seed), dig = Dig {}
+  for name in type_names {
+    write(lead, edit dig, :set_type(name, name != "cervical", 2))
+  }
+
+  for _ in 0..3 { write(lead, edit dig, :propose) }
+  for _ in 0..14 { write(lead, edit dig, :record(draw_record(edit rng, dig))) }
+
+  for step in 1..=60 {
+    write(lead, edit dig, draw_write(edit rng, dig))
+    if step % 15 == 0 { compare_all(lead, dig) }
+  }
+}
+
+// ## Drawing
+// There are few values of each thing, and most bones are alike, so that skeletons fill up.
+
+fn pick<T: Copy>(edit rng: Rng, choices: [T]) -> T { choices[rng.below(choices.size)] }
+
+// Usually returns one of `likely`, so that the request gets past the first checks.
+fn pick_mostly<T: Copy>(edit rng: Rng, likely: [T], take other: T) -> T {
+  if likely.is_empty() or rng.below(12) == 0 { other } else { pick(edit rng, likely) }
+}
+
+fn draw_record(edit rng: Rng, dig: Dig) -> BoneRecord {
+  kind = pick(edit rng, type_names)
+  is_paired = dig.kinds.get(kind)?.is_paired else true
+  sides: List<Side> = if is_paired { [:left, :left, :right, :unknown] } else { [:midline] }
+  BoneRecord {
+    label: "B{rng.below(40)}",
+    kind,
+    side: pick_mostly(edit rng, sides, pick(edit rng, Side.all)),
+    length_mm: pick(edit rng, [800, 1000, 1100]),
+    is_broken: rng.below(3) > 0,
+    maturity: pick_mostly(edit rng, [:adult, :adult, :unknown], pick(edit rng, Maturity.all)),
+    layer: pick_mostly(edit rng, [1], 2),
+  }
+}
+
+fn draw_write(edit rng: Rng, dig: Dig) -> Write {
+  (kind, to) = (pick(edit rng, type_names), pick(edit rng, type_names))
+  id = pick_mostly(edit rng, dig.skeletons.keys(), 1 + rng.below(5))
+  new = draw_record(edit rng, dig)
+  label = pick_mostly(edit rng, dig.records.keys(), new.label)
+  held = dig.records.keys().filter(each => dig.holder(each) == id)
+  loose = pick_mostly(edit rng, dig.records.keys().filter(each => dig.holder(each) is none), label)
+  match rng.below(40) {
+    0..=2 => :set_type(kind, pick_mostly(edit rng, [kind != "cervical"], false), 1 + rng.below(2))
+    3 => :delete_type(kind)
+    4..=7 => {
+      (low, high) = pick(edit rng, [(7, 9), (9, 11), (11, 14), (5, 20)])
+      :set_proportion(Tenths { kind, to, low, high })
+    }
+    8 => :delete_proportion(kind, to)
+    9..=12 => :record(new)
+    13..=16 => :correct(BoneRecord { ..new, label })
+    17 => :delete_bone(label)
+    18 => :propose
+    19 => :delete_skeleton(id)
+    20..=21 => :release(id, pick_mostly(edit rng, held, label))
+    22..=31 => :assign(id, loose, none)
+    else => {
+      alike = held.filter(each => dig.records[each].kind == dig.records.get(loose)?.kind)
+      if alike.is_empty() { return :assign(id, loose, none) }
+      :assign(id, loose, pick_mostly(edit rng, alike, label))
+    }
+  }
+}
+
+// ## Writing
+
+fn write(lead: TestClient, edit dig: Dig, wanted: Write) {
+  reply = send(lead, dig, wanted)
+  answer: Answer = match reply.status() {
+    201 | 204 => :done
+    400 => :invalid
+    404 => :not_found
+    409 => :conflict(reply.text_at("code"))
+    else => panic("{reply.status()} {reply.body}")
+  }
+
+  expect answer == dig.write(wanted)
+}
+
+fn send(lead: TestClient, dig: Dig, wanted: Write) -> Reply {
+  body = json.object()
+  match wanted {
+    :set_type(name, is_paired, count) =>
+      lead.put("/bone-types/{name}", body.put("is_paired", is_paired).put("count", count).finish())
+    :delete_type(name) => lead.delete("/bone-types/{name}")
+    :set_proportion(new) => lead.put(
+      "/proportions/{new.kind}/{new.to}",
+      body.put("min", F64(new.low) / 10).put("max", F64(new.high) / 10).finish(),
+    )
+    :delete_proportion(kind, to) => lead.delete("/proportions/{kind}/{to}")
+    :record(new) => lead.post("/bones", json.encode(new))
+    :correct(new) => lead.patch("/bones/{new.label}", json.encode(new))
+    :delete_bone(label) => lead.delete("/bones/{label}")
+    :propose => lead.post("/skeletons", body.put("name", "S{dig.last_id + 1}").finish())
+    :delete_skeleton(id) => lead.delete("/skeletons/{id}")
+    :assign(id, label, joins) =>
+      lead.post("/skeletons/{id}/bones", body.put("label", label).put("joins", joins).finish())
+    :release(id, label) => lead.delete("/skeletons/{id}/bones/{label}")
+  }
+}
+
+// ## Reading
+
+// Follows `next` to the last page. The path has to have a query.
+fn read_list<T: Json + Owned>(lead: TestClient, path: Str) -> List<T> {
+  var items = List<T>(), after = ""
+  loop {
+    page = json.parse(lead.get("{path}{after}").body)
+    items.append(page.at("items").decode<List<T>>())
+    next = page.at("next").as_text() else return items
+    expect items.size <= 80  // No list is longer, so these pages would never end.
+    after = "&after={next}"
+  }
+}
+
+data ShownType is Json { name: Text, is_paired: Bool, count: Int }
+data ShownProportion { kind: Text, to: Text, min: F64, max: F64 }
+ShownProportion is Json { kind as "type" }
+data ShownBone is Json { record: format.Flat<BoneRecord>, skeleton: Int? }
+data ShownName is Json { id: Int, name: Text }
+data ShownElement is Json { pieces: List<BoneRecord> }
+data ShownSkeleton is Json { elements: List<ShownElement> }
+
+fn compare_all(lead: TestClient, dig: Dig) {
+  expect read_list<ShownType>(lead, "/bone-types") == dig.kinds.keys().sorted().map(name => {
+    ShownType { name, is_paired: dig.kinds[name].is_paired, count: dig.kinds[name].count }
+  })
+
+  expect read_list<ShownProportion>(lead, "/proportions")
+    == dig.proportions.sorted_by(each => (each.kind[..], each.to[..])).map(each => ShownProportion {
+      kind: each.kind,
+      to: each.to,
+      min: F64(each.low) / 10,
+      max: F64(each.high) / 10,
+    })
+
+  expect read_list<ShownBone>(lead, "/bones?limit=8") == dig.records.keys().sorted().map(label => {
+    ShownBone { record: format.Flat(dig.records[label]), skeleton: dig.holder(label) }
+  })
+
+  ids = dig.skeletons.keys().sorted()
+  expect read_list<ShownName>(lead, "/skeletons?limit=2")
+    == ids.map(id => ShownName { id, name: "S{id}" })
+  for id in ids { compare_skeleton(lead, dig, id) }
+}
+
+fn compare_skeleton(lead: TestClient, dig: Dig, id: Int) {
+  shown = json.decode<ShownSkeleton>(lead.get("/skeletons/{id}").body)
+  expect shown.elements.map(each => copy each.pieces)
+    == dig.skeletons[id].map(labels => labels.map(label => copy dig.records[label]))
+}

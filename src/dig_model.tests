@@ -1,7 +1,8 @@
 // A plain model of what the server keeps, and how it answers a write. It makes each write on a
 // copy, and keeps that only if every skeleton is still one animal.
-import ./bones { Bone, BoneType }
+import ./bones { Bone, BoneType, Side }
 import ./model { Tenths }
+import ./samples
 import ./views { BoneRecord }
 
 pub type Write =
@@ -144,6 +145,56 @@ pub fn Dig.bone(self, label: Str) -> Bone {
 
 pub fn Dig.parts(self, id: Int) -> List<List<Bone>> {
   @skeletons[id].map(labels => labels.map(label => @bone(label)))
+}
+
+// Returns the skeleton's parts as they'd be with the bone in each place. The empty place is last.
+fn Dig.placings(self, id: Int, label: Str) -> List<List<List<Bone>>> {
+  (parts, bone) = (@parts(id), @bone(label))
+  List.filled_by(parts.size + 1, at => {
+    var grown = copy parts
+    if at < parts.size { grown[at].push(bone) } else { grown.push([bone]) }
+    grown
+  })
+}
+
+// Says whether the bone could join each of the skeleton's bones, and last whether it could go
+// alone.
+pub fn Dig.fits(self, id: Int, label: Str) -> List<Bool> {
+  @placings(id, label).map(grown => @is_one_animal(grown))
+}
+
+pub fn Dig.has_room(self, id: Int, label: Str) -> Bool {
+  @placings(id, label).any(grown => {
+    model.can_give_sides(grown) and grown.all(pieces => model.is_one_animal([copy pieces]))
+  })
+}
+
+// Returns the code of each clash, with the label of the skeleton's bone that it's with.
+pub fn Dig.clashes(self, id: Int, label: Str) -> Set<(Text, Text)> {
+  bone = @bone(label)
+  var found = Set<(Text, Text)>()
+  for other in @parts(id).flat_map(pieces => copy pieces) {
+    if bone.layer != other.layer { found.add(("other_layer", other.label)) }
+    if Set.of([bone.maturity, other.maturity, :unknown]).size == 3 {
+      found.add(("other_maturity", other.label))
+    }
+
+    if not model.is_in_proportion(@proportions, [[bone, other]]) {
+      could_grow_to_fit =
+        model.is_in_proportion(@proportions, [[Bone { ..copy bone, is_broken: true }, other]])
+      found.add((if could_grow_to_fit { "too_short" } else { "too_long" }, other.label))
+    }
+  }
+
+  found
+}
+
+// Counts how many more bones of a type would fit on a side, by adding them until one doesn't.
+pub fn Dig.room(self, id: Int, kind: BoneType, side: Side) -> Int {
+  var grown = @parts(id)
+  held = grown.size
+  while model.can_give_sides(grown) { grown.push([samples.whole("X", kind, side)]) }
+  grown.size - held - 1
 }
 
 fn Dig.is_one_animal(self, parts: [List<Bone>]) -> Bool {

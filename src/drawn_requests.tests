@@ -4,15 +4,17 @@ import json { Json }
 import random { Rng }
 import server/scenarios { Reply, TestClient }
 import ./bones { Maturity, Side }
+import ./census
 import ./dig_model { Answer, Dig, Write }
 import ./model { Tenths }
 import ./views { BoneRecord }
 
 const type_names: List<Text> = ["cervical", "femur", "rib"]
+const rare_type: Str = "tibia"  // It seldom has bones, so it can be deleted.
 
 pub fn run(lead: TestClient, seed: u64) {
   var rng = random.new(seed), dig = Dig {}
-  for name in type_names {
+  for name in type_names + [rare_type] {
     write(lead, edit dig, :set_type(name, name != "cervical", 2))
   }
 
@@ -35,8 +37,10 @@ fn pick_mostly<T: Copy>(edit rng: Rng, likely: [T], take other: T) -> T {
   if likely.is_empty() or rng.below(12) == 0 { other } else { pick(edit rng, likely) }
 }
 
+fn draw_type(edit rng: Rng) -> Text { pick_mostly(edit rng, type_names, rare_type) }
+
 fn draw_record(edit rng: Rng, dig: Dig) -> BoneRecord {
-  kind = pick(edit rng, type_names)
+  kind = draw_type(edit rng)
   is_paired = dig.kinds.get(kind)?.is_paired else true
   sides: List<Side> = if is_paired { [:left, :left, :right, :unknown] } else { [:midline] }
   BoneRecord {
@@ -51,7 +55,7 @@ fn draw_record(edit rng: Rng, dig: Dig) -> BoneRecord {
 }
 
 fn draw_write(edit rng: Rng, dig: Dig) -> Write {
-  (kind, to) = (pick(edit rng, type_names), pick(edit rng, type_names))
+  (kind, to) = (draw_type(edit rng), draw_type(edit rng))
   id = pick_mostly(edit rng, dig.skeletons.keys(), 1 + rng.below(5))
   new = draw_record(edit rng, dig)
   label = pick_mostly(edit rng, dig.records.keys(), new.label)
@@ -59,7 +63,7 @@ fn draw_write(edit rng: Rng, dig: Dig) -> Write {
   loose = pick_mostly(edit rng, dig.records.keys().filter(each => dig.holder(each) is none), label)
   match rng.below(40) {
     0..=2 => :set_type(kind, pick_mostly(edit rng, [kind != "cervical"], false), 1 + rng.below(2))
-    3 => :delete_type(kind)
+    3 => :delete_type(pick(edit rng, [kind, rare_type]))
     4..=7 => {
       (low, high) = pick(edit rng, [(7, 9), (9, 11), (11, 14), (5, 20)])
       :set_proportion(Tenths { kind, to, low, high })
@@ -137,7 +141,14 @@ ShownProportion is Json { kind as "type" }
 data ShownBone is Json { record: format.Flat<BoneRecord>, skeleton: Int? }
 data ShownName is Json { id: Int, name: Text }
 data ShownElement is Json { pieces: List<BoneRecord> }
-data ShownSkeleton is Json { elements: List<ShownElement> }
+data ShownGap { kind: Text, missing: Int, sides: List<Side> }
+ShownGap is Json { kind as "type" }
+data ShownSkeleton is Json { elements: List<ShownElement>, gaps: List<ShownGap> }
+data ShownCandidate is Json { bone: BoneRecord, has_empty_place: Bool, could_join: List<Text> }
+data ShownReason is Json { code: Text, bones: List<Text> }
+data ShownExclusion is Json { bone: BoneRecord, reasons: List<ShownReason> }
+data ShownCitation is Json { animals: Int, bones: List<Text> }
+data ShownMinimum is Json { animals: Int, evidence: List<ShownCitation> }
 
 fn compare_all(lead: TestClient, dig: Dig) {
   expect read_list<ShownType>(lead, "/bone-types") == dig.kinds.keys().sorted().map(name => {
@@ -159,11 +170,73 @@ fn compare_all(lead: TestClient, dig: Dig) {
   ids = dig.skeletons.keys().sorted()
   expect read_list<ShownName>(lead, "/skeletons?limit=2")
     == ids.map(id => ShownName { id, name: "S{id}" })
-  for id in ids { compare_skeleton(lead, dig, id) }
+  for id in ids {
+    compare_skeleton(lead, dig, id)
+    compare_searches(lead, dig, id, if id % 2 == 0 { dig.kinds.keys().get(id % 3) } else { none })
+  }
+
+  compare_minimum(lead, dig)
 }
 
 fn compare_skeleton(lead: TestClient, dig: Dig, id: Int) {
   shown = json.decode<ShownSkeleton>(lead.get("/skeletons/{id}").body)
   expect shown.elements.map(each => copy each.pieces)
     == dig.skeletons[id].map(labels => labels.map(label => copy dig.records[label]))
+
+  gaps = dig.kinds.values().sorted_by(kind => kind.name[..]).map(kind => {
+    sides: List<Side> = if kind.is_paired { [:left, :right] } else { [:midline] }
+    ShownGap {
+      kind: kind.name,
+      missing: dig.room(id, kind, :unknown),
+      sides: sides.filter(side => dig.room(id, kind, side) > 0),
+    }
+  })
+
+  expect shown.gaps == gaps.filter(gap => gap.missing > 0)
+}
+
+fn compare_searches(lead: TestClient, dig: Dig, id: Int, kind: Text?) {
+  query = if kind is some(name) { "limit=2&type={name}" } else { "limit=4" }
+  loose = dig.records.keys().sorted().filter(label => {
+    dig.holder(label) is none and (kind is none or kind == dig.records[label].kind)
+  })
+
+  expect read_list<ShownCandidate>(lead, "/skeletons/{id}/candidates?{query}")
+    == loose.filter(label => dig.fits(id, label).has(true)).map(label => {
+      (fits, parts) = (dig.fits(id, label), dig.skeletons[id])
+      var could_join = List<Text>()
+      for at, labels in parts {
+        if fits[at] { could_join.push(labels[0]) }
+      }
+
+      ShownCandidate { bone: dig.records[label], has_empty_place: fits[parts.size], could_join }
+    })
+
+  excluded = read_list<ShownExclusion>(lead, "/skeletons/{id}/exclusions?{query}")
+  expect excluded.map(each => copy each.bone)
+    == loose
+      .filter(label => not dig.fits(id, label).has(true))
+      .map(label => copy dig.records[label])
+  for each in excluded {
+    expect not each.reasons.is_empty()
+    expect each.reasons.any(reason => reason.code == "no_room")
+      == not dig.has_room(id, each.bone.label)
+    cited = each.reasons
+      .filter(reason => reason.code != "no_room")
+      .flat_map(reason => reason.bones.map(label => (copy reason.code, copy label)))
+    expect Set.of(cited) == dig.clashes(id, each.bone.label)
+  }
+}
+
+// The census has its own proofs and tests. This shows that the route gives it every bone, and
+// sends what it returns.
+fn compare_minimum(lead: TestClient, dig: Dig) {
+  bones = dig.records.keys().map(label => dig.bone(label))
+  evidence = census.evidence(bones.sorted_by(bone => (bone.layer, bone.label[..])))
+  expect json.decode<ShownMinimum>(lead.get("/minimum").body) == ShownMinimum {
+    animals: census.minimum(evidence),
+    evidence: evidence.map(repeat => {
+      ShownCitation { animals: repeat.animals(), bones: repeat.bones.map(bone => copy bone.label) }
+    }),
+  }
 }

@@ -8,7 +8,7 @@ pub fn is_one_animal(parts: [List<Bone>]) -> Bool {
   Set.of(all.map(bone => bone.layer)).size <= 1
     and Maturity.all.any(age => all.all(bone => bone.maturity == age or bone.maturity is :unknown))
     and parts.all(pieces => is_one_bone(pieces))
-    and can_give_sides(parts, [])
+    and can_give_sides(parts)
 }
 
 fn is_one_bone(pieces: [Bone]) -> Bool {
@@ -16,7 +16,7 @@ fn is_one_bone(pieces: [Bone]) -> Bool {
 }
 
 // Tries each side for each bone in turn. `taken` has the type and side of those before.
-fn can_give_sides(parts: [List<Bone>], taken: List<(Int, Side)>) -> Bool {
+pub fn can_give_sides(parts: [List<Bone>], taken: List<(Int, Side)> = []) -> Bool {
   pieces = parts.first() else return true
   kind = pieces[0].kind
   sides: List<Side> = if kind.is_paired { [:left, :right] } else { [:midline] }

@@ -1,5 +1,6 @@
-// The tables.
+// The tables, and the rules that the database keeps about their rows.
 import server/db
+import server/db_rules
 import server/idempotency_sql
 
 pub type Migrations {}
@@ -72,5 +73,74 @@ pub Migrations is db.Schema {
         create index bone_by_skeleton on bone (skeleton_id, label)
         """,
     ),
+    // A route checks a skeleton itself, so that it can give reasons. These rules undo the write of
+    // one that forgets, or saves something other than what it checked. Older builds keep them too.
+    db_rules.always(
+      "side_suits_type",
+      "bone",
+      """
+        (select bone_type.is_paired from bone_type where bone_type.id = bone.type_id)
+          = (bone.side <> 'midline')
+        """,
+    ).ignorable(),
+    db_rules.always(
+      "skeleton_has_room",
+      "skeleton",
+      """
+        not exists (
+          select 1 from bone join bone_type on bone_type.id = bone.type_id
+          where bone.skeleton_id = skeleton.id
+          group by bone_type.id
+          having count(distinct bone.element)
+              > bone_type.count * case when bone_type.is_paired then 2 else 1 end
+            or count(distinct bone.element) filter (where bone.side = 'left') > bone_type.count
+            or count(distinct bone.element) filter (where bone.side = 'right') > bone_type.count)
+        """,
+    ).ignorable(),
+    db_rules.always(
+      "joined_pieces_could_be_one_bone",
+      "skeleton",
+      """
+        not exists (
+          select 1 from bone where bone.skeleton_id = skeleton.id
+          group by bone.element
+          having count(*) > 1
+            and (not bool_and(bone.is_broken)
+              or count(distinct bone.type_id) > 1
+              or count(distinct nullif(bone.side, 'unknown')) > 1))
+        """,
+    ).ignorable(),
+    db_rules.always(
+      "skeleton_is_one_carcass",
+      "skeleton",
+      """
+        (select count(distinct bone.layer) <= 1
+            and count(distinct nullif(bone.maturity, 'unknown')) <= 1
+          from bone where bone.skeleton_id = skeleton.id)
+        """,
+    ).ignorable(),
+    // If any two bones are out of proportion, so are the longest of one type and the shortest whole
+    // one of the other. A write to `proportion` checks each skeleton once. Joining it straight to
+    // `bone` would check fewer, but again for each proportion that a deleted type takes with it.
+    db_rules.always(
+      "skeleton_is_in_proportion",
+      "skeleton",
+      """
+        not exists (
+          select 1
+          from (
+              select bone.type_id, max(bone.length_mm) as longest,
+                min(bone.length_mm) filter (where not bone.is_broken) as shortest_whole
+              from bone where bone.skeleton_id = skeleton.id group by bone.type_id) kind
+            join proportion on proportion.type_id = kind.type_id
+            join (
+              select bone.type_id, max(bone.length_mm) as longest,
+                min(bone.length_mm) filter (where not bone.is_broken) as shortest_whole
+              from bone where bone.skeleton_id = skeleton.id group by bone.type_id) other
+              on other.type_id = proportion.other_id
+          where kind.shortest_whole < proportion.min * other.longest
+            or kind.longest > proportion.max * other.shortest_whole)
+        """,
+    ).ignorable(),
   ]
 }

@@ -1,6 +1,7 @@
 // These tests run the real server beside an empty database, on a simulated network and clock.
 import json
 import keys { FakeKeys }
+import sql
 import tasks
 import server/access_test { Customer }
 import server/db { Schema }
@@ -423,6 +424,112 @@ test "an assignment and a change that contradicts it can't both be saved" {
 
     expect statuses.sorted() == [204, 409]
     expect ann.get(skeleton).status() == 200
+  })
+}
+
+// ## The database's own rules
+
+// Starts with a skeleton that's at each of its limits, and gives the scene the database.
+fn with_tight_skeleton(scene: fn()) {
+  with_dig(ann => {
+    expect set_proportion("humerus/femur", "0.7", "0.9").status() == 204
+    record(ann, [
+      bone_json("C1", "cervical", "midline", 600),
+      bone_json("C2", "cervical", "midline", 600, is_broken: true),
+      bone_json("F1", "femur", "left", 1000),
+      bone_json("F2", "femur", "right", 10, is_broken: true),
+      bone_json("F3", "femur", "unknown", 10, is_broken: true, maturity: "unknown"),
+      bone_json("H1", "humerus", "left", 700),
+      bone_json("H2", "humerus", "right", 900, is_broken: true),
+      bone_json("LOOSE", "cervical", "midline", 600),
+    ])
+
+    _ = propose(ann, "Empty")
+    skeleton = propose(ann, "Tight", ["C1", "C2", "F1", "F2", "H1", "H2"])
+    expect assign(ann, skeleton, "F3", joins: "F2").status() == 204
+    scene()
+    expect ann.get(skeleton).int_at("elements.size") == 6
+  })
+}
+
+// Sends a write that no route has checked.
+fn expect_broken(rule: Str, write: sql.Statement) {
+  with db.Pool = db.new_pool(), db.Db = test_db.of_scene() {
+    db.transaction(tx => tx.execute(write)) catch e {
+      expect "{e}".contains(rule)
+      return
+    }
+  }
+
+  panic("the database let a write break {rule}")
+}
+
+test "the database refuses more of a bone than one animal has" {
+  with_tight_skeleton(() => {
+    rule = "skeleton_has_room"
+    expect_broken(rule, "update bone set skeleton_id = 2, element = 9 where label = 'LOOSE'")
+    expect_broken(rule, "insert into bone values ('N', 3, 'midline', 600, true, 'adult', 1, 2, 9)")
+    expect_broken(rule, "update bone set element = 9 where label = 'F3'")
+    expect_broken(rule, "update bone set side = 'left' where label = 'H2'")
+    expect_broken(rule, "update bone set side = 'right' where label = 'H1'")
+    expect_broken(rule, "update bone_type set count = 1 where name = 'cervical'")
+  })
+}
+
+test "the database refuses pieces that couldn't be one bone" {
+  with_tight_skeleton(() => {
+    rule = "joined_pieces_could_be_one_bone"
+    expect_broken(rule, "update bone set element = 1 where label = 'C2'")
+    expect_broken(rule, "update bone set element = 4 where label = 'H2'")
+    expect_broken(rule, """
+      update bone set side = case label when 'F1' then 'unknown' else 'left' end
+      where label in ('F1', 'F3')
+      """)
+  })
+}
+
+test "the database refuses bones that clash in a skeleton" {
+  with_tight_skeleton(() => {
+    expect_broken("skeleton_is_one_carcass", "update bone set layer = 2 where label = 'C1'")
+    expect_broken(
+      "skeleton_is_one_carcass",
+      "update bone set maturity = 'juvenile' where label = 'F3'",
+    )
+
+    rule = "skeleton_is_in_proportion"
+    expect_broken(rule, "update bone set length_mm = 699 where label = 'H1'")
+    expect_broken(rule, "update bone set length_mm = 901 where label = 'H2'")
+    expect_broken(rule, "update bone set length_mm = 1001 where label = 'F3'")
+    expect_broken(rule, "update proportion set min = 0.701")
+    expect_broken(rule, "update proportion set max = 0.899")
+    expect_broken(rule, "insert into proportion values (3, 1, 0.1, 0.5)")
+  })
+}
+
+test "the database refuses a side that doesn't suit a bone's type" {
+  with_tight_skeleton(() => {
+    expect_broken("side_suits_type", "update bone set side = 'unknown' where label = 'LOOSE'")
+    expect_broken("side_suits_type", "update bone set type_id = 1 where label = 'LOOSE'")
+    expect_broken(
+      "side_suits_type",
+      "update bone_type set is_paired = true where name = 'cervical'",
+    )
+  })
+}
+
+test "a quarry from before the database had these rules gets them" {
+  rows: Sql = """
+    insert into bone_type values (1, 'femur', true, 1);
+    insert into proportion values (1, 1, 0.9, 1.1);
+    insert into skeleton values (1, 'A');
+    insert into bone values
+      ('F1', 1, 'left', 1000, false, 'adult', 1, 1, 1),
+      ('F2', 1, 'right', 10, true, 'adult', 1, 1, 2),
+      ('F3', 1, 'unknown', 1100, true, 'unknown', 1, 1, 2)
+    """
+  test_db.run(main, database.Migrations.steps[..7], inserts: [rows], () => {
+    expect_broken("skeleton_has_room", "update bone set element = 3 where label = 'F3'")
+    expect lead().get("/skeletons/1").int_at("elements.size") == 2
   })
 }
 

@@ -112,6 +112,13 @@ def full_quarry():
     expect(204, "PATCH", f"/bones/{label(7)}", {"length_mm": 1001})
     expect(204, "DELETE", "/skeletons/1")
 
+    # The database checks all 999 skeletons for a proportion, and just once for a type's hundred.
+    sql("""delete from bone;
+           insert into bone select lpad(n::text, 40, '0'), n % 50 + 1, 'left', 1000, false, 'adult', 0,
+             n % 999 + 2, n from generate_series(1, 50000) n""")
+    expect(204, "PUT", "/proportions/t1/t2", {"min": 0.8, "max": 1.2})
+    expect(204, "DELETE", "/bone-types/t90")
+
     # Fragments of every side and maturity, in every layer.
     sql("""update bone set skeleton_id = null, element = null, is_broken = true,
            side = (array['left', 'right', 'unknown'])[label::int % 3 + 1],

@@ -38,9 +38,11 @@ def at_once(calls):
         return sorted(pool.map(lambda each: call(*each)[0], calls))
 
 
-# Filling the quarry through the routes would take minutes.
+# Filling the quarry through the routes would take minutes. The database's rules would add seconds
+# to each load, so they're only on for the requests.
 def sql(statements):
-    script = statements + "; analyze bone, bone_type, proportion, skeleton"
+    script = f"""alter table bone disable trigger user; {statements};
+                 alter table bone enable trigger user; analyze bone, bone_type, proportion, skeleton"""
     subprocess.run(["psql", "-Xq", os.environ["DATABASE_URL"], "-c", script], check=True)
 
 

@@ -42,6 +42,11 @@ pub fn Skeleton.new(proportions: Proportions) -> Skeleton { Skeleton { proportio
 
 // How many more of a type it has room for on a known side, or in all if `side` is none.
 pub fn Skeleton.room(self, kind: BoneType, side: Side?) -> Int {
+  claim result == match side {
+    none => left_in_all(@elements, kind)
+    some(known) => min(left_in_all(@elements, kind), left_on_side(@elements, kind, known))
+  }
+
   in_all = kind.per_animal() - @elements.count(each => each.kind == kind)
   wanted = side else return in_all
   min(in_all, @room_on_side(kind, wanted))
@@ -52,6 +57,16 @@ fn Skeleton.room_on_side(self, kind: BoneType, side: Side) -> Int {
 }
 
 pub fn Skeleton.has_place(self, bone: Bone, place: Place) -> Bool {
+  claim result == match place {
+    :empty => left_in_all(@elements, bone.kind) > 0
+      and (bone.side is :unknown or left_on_side(@elements, bone.kind, bone.side) > 0)
+    :joining(at) => at < @elements.size
+      and (every piece in @elements[at].pieces { could_be_one_bone(bone, piece) })
+      and (bone.side is :unknown
+        or bone.side == @elements[at].side
+        or left_on_side(@elements, bone.kind, bone.side) > 0)
+  }
+
   match place {
     :empty => @room(bone.kind, if bone.side is :unknown { none } else { bone.side }) > 0
     :joining(at) => {
@@ -66,6 +81,10 @@ pub fn Skeleton.has_place(self, bone: Bone, place: Place) -> Bool {
 }
 
 pub fn Skeleton.is_compatible_with(self, bone: Bone) -> Bool {
+  claim result == every element in @elements {
+    every piece in element.pieces { are_compatible(@proportions, bone, piece) }
+  }
+
   @elements.all(element => element.pieces.all(piece => are_compatible(@proportions, bone, piece)))
 }
 
@@ -74,6 +93,7 @@ pub fn Skeleton.add(edit self, bone: Bone, place: Place) -> Bool {
   claim result == ((old self).has_place(bone, place) and (old self).is_compatible_with(bone))
   claim identical(@proportions, old @proportions)
   claim if not result { identical(self, old self) }
+  claim if result { is_placed(old @elements, bone, place, @elements) }
   claim if result {
     any element in @elements { element.pieces.has(bone) }
   }
@@ -96,4 +116,43 @@ fn Element.joined_by(self, bone: Bone) -> Element {
 
   side = if @side is :unknown { bone.side } else { @side }
   Element { kind: @kind, side, pieces: @pieces + [bone] }
+}
+
+// ## What's claimed
+
+spec fn left_in_all(elements: [Element], kind: BoneType) -> Int {
+  (if kind.is_paired { 2 * kind.count } else { kind.count })
+    - elements.count(each => each.kind == kind)
+}
+
+spec fn left_on_side(elements: [Element], kind: BoneType, side: Side) -> Int {
+  kind.count - elements.count(each => each.kind == kind and each.side == side)
+}
+
+// The bone is in that place, and nothing else has changed.
+pub spec fn is_placed(before: [Element], bone: Bone, place: Place, after: [Element]) -> Bool {
+  match place {
+    :empty => after.size == before.size + 1
+      and after[..before.size] == before
+      and after[before.size].pieces == [bone]
+    :joining(at) => at < before.size
+      and after.size == before.size
+      and after == before.with_item_at(at, after[at])
+      and after[at].pieces == before[at].pieces + [bone]
+  }
+}
+
+// A bone that fits is never refused. `grown` stands for anything that keeps Skeleton's rules, and
+// not only for what `add` would make.
+pub proof fn never_refuses_what_fits(
+  skeleton: Skeleton,
+  bone: Bone,
+  place: Place,
+  grown: Skeleton,
+) {
+  require every element in skeleton.elements { not element.pieces.has(bone) }
+  require is_placed(skeleton.elements, bone, place, grown.elements)
+  require identical(grown.proportions, skeleton.proportions)
+  claim skeleton.has_place(bone, place)
+  claim skeleton.is_compatible_with(bone)
 }

@@ -11,6 +11,15 @@ import ./verdicts { Cause, Objection }
 pub data Reason is Json { code: Text, message: Text, bones: List<Label> }
 
 pub fn explain(proportions: Proportions, bone: Bone, objections: [Objection]) -> List<Reason> {
+  // No bone that stands in the way is left out.
+  claim every objection in objections {
+    every other in objection.others {
+      any reason in result {
+        reason.code == code_of(objection.cause) and reason.bones.has(other.label)
+      }
+    }
+  }
+
   var reasons = List<Reason>()
   for objection in objections {
     // Each type has its own proportion, so lengths are explained a type at a time.

@@ -58,6 +58,8 @@ fn list_exclusions(_: Member, request: http.Request, id: Int, search: Search) ->
 }
 
 fn exclusion(built: Skeleton, bone: Bone) -> Exclusion {
+  claim verdicts.is_candidate(built, bone) or not result.reasons.is_empty()
+
   Exclusion {
     bone: BoneRecord.of(bone),
     reasons: reasons.explain(built.proportions, bone, verdicts.exclusions(built, bone)),
@@ -80,6 +82,13 @@ fn load(id: Int, search: Search) -> (Skeleton, List<Bone>) {
 }
 
 fn first_page(bones: [Bone], limit: PageSize, is_wanted: fn(Bone) -> Bool) -> Page<Bone> {
+  claim result.items == bones.filter(is_wanted).first_items(limit)
+  claim if bones.count(is_wanted) > limit {
+    result.next is some(label) and label == result.items[limit - 1].label
+  } else {
+    result.next is none
+  }
+
   var items = List<Bone>()
   for bone in bones {
     if not is_wanted(bone) { continue }

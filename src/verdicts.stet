@@ -31,7 +31,13 @@ pub fn places(skeleton: Skeleton, bone: Bone) -> List<Place> {
 // Every reason why a bone isn't a candidate. Room is only one if there's none anywhere.
 pub fn exclusions(skeleton: Skeleton, bone: Bone) -> List<Objection> {
   claim result.is_empty() == is_candidate(skeleton, bone)
-  claim every objection in result { cites_truly(objection, skeleton, bone) }
+  claim every objection in result {
+    not objection.others.is_empty() and cites_truly(objection, skeleton, bone)
+  }
+
+  claim cites_every_clash(result, skeleton, bone)
+  claim (any objection in result { objection.cause is :no_room })
+    == every place: Place { not skeleton.has_place(bone, place) }
 
   objections(skeleton, bone, places(skeleton, bone).first() else :empty)
 }
@@ -40,6 +46,12 @@ pub fn exclusions(skeleton: Skeleton, bone: Bone) -> List<Objection> {
 pub fn objections(skeleton: Skeleton, bone: Bone, place: Place) -> List<Objection> {
   claim result.is_empty() == (skeleton.has_place(bone, place) and skeleton.is_compatible_with(bone))
   claim every objection in result { cites_truly(objection, skeleton, bone) }
+  claim cites_every_clash(result, skeleton, bone)
+  claim if skeleton.has_place(bone, place) {
+    every objection in result { objection.cause is :clash(_) }
+  } else if place is :empty {
+    result[0].cause is :no_room and every objection in result { not objection.others.is_empty() }
+  }
 
   clashing = clashes(skeleton.proportions, bone, pieces_of(skeleton.elements))
   if skeleton.has_place(bone, place) { return clashing }
@@ -56,6 +68,16 @@ fn clashes(proportions: Proportions, bone: Bone, held: [Bone]) -> List<Objection
       }
   }
 
+  claim every clash: Clash {
+    every other in held {
+      if has_clash(clash, proportions, bone, other) {
+        any objection in result {
+          objection.cause == :clash(clash) and objection.others.has(other)
+        }
+      }
+    }
+  }
+
   Clash.all
     .filter(clash => held.any(other => has_clash(clash, proportions, bone, other)))
     .map(clash => Objection {
@@ -65,6 +87,11 @@ fn clashes(proportions: Proportions, bone: Bone, held: [Bone]) -> List<Objection
 }
 
 fn objection_to_place(skeleton: Skeleton, bone: Bone, place: Place) -> Objection {
+  claim result.cause is not :clash(_) and cites_truly(result, skeleton, bone)
+  claim if place is :empty and not skeleton.has_place(bone, place) {
+    result.cause is :no_room and not result.others.is_empty()
+  }
+
   if place is :joining(at) and skeleton.elements.get(at) is some(element) {
     others = element.pieces.filter(piece => not could_be_one_bone(bone, piece))
     if not others.is_empty() { return Objection { cause: :not_one_bone, others } }
@@ -89,11 +116,28 @@ fn pieces_of(elements: [Element]) -> List<Bone> {
   elements.flat_map(element => copy element.pieces)
 }
 
-// A clash cites some of the skeleton's bones, and is true of each.
+// It only cites the skeleton's bones, and is true of each. A clash cites at least one.
 spec fn cites_truly(objection: Objection, skeleton: Skeleton, bone: Bone) -> Bool {
-  :clash(clash) = objection.cause else return true
-  not objection.others.is_empty() and every other in objection.others {
-    has_clash(clash, skeleton.proportions, bone, other)
-      and any element in skeleton.elements { element.pieces.has(other) }
+  if objection.cause is :clash(_) and objection.others.is_empty() { return false }
+  every other in objection.others {
+    (any element in skeleton.elements { element.pieces.has(other) }) and match objection.cause {
+      :clash(clash) => has_clash(clash, skeleton.proportions, bone, other)
+      :no_room => other.kind == bone.kind
+      :not_one_bone => not could_be_one_bone(bone, other)
+    }
+  }
+}
+
+spec fn cites_every_clash(given: [Objection], skeleton: Skeleton, bone: Bone) -> Bool {
+  every clash: Clash {
+    every element in skeleton.elements {
+      every other in element.pieces {
+        if has_clash(clash, skeleton.proportions, bone, other) {
+          any objection in given {
+            objection.cause == :clash(clash) and objection.others.has(other)
+          }
+        }
+      }
+    }
   }
 }

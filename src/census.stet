@@ -1,5 +1,7 @@
 // The minimum number of animals. It rests on repeated bones, layers and maturities, and never on
 // proportions, which are only plausible.
+part census_lemmas
+
 import ./bones { Bone, BoneType, Maturity, Side }
 import ./compatibility { could_be_one_bone, could_be_one_carcass }
 
@@ -7,7 +9,11 @@ import ./compatibility { could_be_one_bone, could_be_one_carcass }
 pub data Repeat { kind: BoneType, side: Side?, bones: List<Bone> }
 
 // It takes this many animals to have that many bones.
-pub fn Repeat.animals(self) -> Int { @bones.size.ceil_div(@kind.per_animal(@side)) }
+pub fn Repeat.animals(self) -> Int {
+  claim (result - 1) * @kind.per_animal(@side) < @bones.size <= result * @kind.per_animal(@side)
+
+  @bones.size.ceil_div(@kind.per_animal(@side))
+}
 
 // No animal has bones in two of the repeats, so their numbers add up.
 pub fn minimum(evidence: [Repeat]) -> Int { evidence.sum(repeat => repeat.animals()) }
@@ -36,6 +42,7 @@ pub fn evidence(bones: [Bone]) -> List<Repeat> {
 // Counting each maturity apart leaves out the bones whose maturity is unknown, so it isn't always
 // the better way.
 fn evidence_in_layer(bones: [Bone]) -> List<Repeat> {
+  proved require is_one_layer(bones)
   claim if has_no_duplicates(bones) { is_evidence(result, bones) }
 
   together = best_repeat(bones)
@@ -44,6 +51,7 @@ fn evidence_in_layer(bones: [Bone]) -> List<Repeat> {
 }
 
 fn of_maturity(bones: [Bone], maturity: Maturity) -> List<Repeat> {
+  proved require is_one_layer(bones)
   claim result.size <= 1
   claim if has_no_duplicates(bones) {
     every repeat in result {
@@ -56,6 +64,7 @@ fn of_maturity(bones: [Bone], maturity: Maturity) -> List<Repeat> {
 
 // Returns the one repeat that proves the most animals, unless there are no bones.
 fn best_repeat(bones: [Bone]) -> List<Repeat> {
+  proved require is_one_layer(bones)
   claim result.size <= 1
   claim if has_no_duplicates(bones) {
     every repeat in result { is_repeat(repeat, bones) }
@@ -86,12 +95,17 @@ fn keep_better(edit best: List<Repeat>, take repeat: Repeat) {
 
 // Returns as many as it can of these bones of one type and layer, with no two that could be one.
 fn separate_bones(bones: [Bone]) -> List<Bone> {
+  proved require is_one_layer(bones), every bone in bones { bone.kind == bones[0].kind }
   claim every bone in result { bones.has(bone) }
   claim if has_no_duplicates(bones) { are_separate(result) }
+  claim tops_separate_bones(result.size, bones)
 
   // Fragments with the same side and maturity could be one bone, so one stands for them all.
   var fragments = List<Bone>()
-  for bone in bones {
+  for at, bone in bones {
+    invariant every fragment in fragments { fragment.is_broken and bones.has(fragment) }
+    invariant every seen in bones[..at] { not seen.is_broken or has_twin(fragments, seen) }
+
     if bone.is_broken
         and not fragments.any(
           other => other.side == bone.side and other.maturity == bone.maturity
@@ -100,7 +114,9 @@ fn separate_bones(bones: [Bone]) -> List<Bone> {
     }
   }
 
-  bones.filter(bone => not bone.is_broken) + separate_fragments(fragments)
+  chosen = separate_fragments(fragments)
+  proof wholes_and_fragments_add_up(bones, fragments, chosen.size)
+  bones.filter(bone => not bone.is_broken) + chosen
 }
 
 // This tries each fragment in and out, which is quick because there are at most twelve.
@@ -111,12 +127,14 @@ fn separate_fragments(fragments: [Bone]) -> List<Bone> {
   decreases fragments.size
   claim every bone in result { fragments.has(bone) }
   claim are_separate(result)
+  claim tops_separate_fragments(result.size, fragments)
 
   first = fragments.first() else return []
   rest = fragments[1..]
-  with_first =
-    [first] + separate_fragments(rest.filter(other => not could_be_one_bone(first, other)))
+  others = rest.filter(other => not could_be_one_bone(first, other))
+  with_first = [first] + separate_fragments(others)
   without = separate_fragments(rest)
+  proof first_is_in_or_out(fragments, others, with_first.size - 1, without.size)
   if with_first.size >= without.size { with_first } else { without }
 }
 
@@ -150,4 +168,37 @@ pub spec fn is_evidence(repeats: [Repeat], quarry: [Bone]) -> Bool {
   (every repeat in repeats { is_repeat(repeat, quarry) }) and every i in 0..repeats.size {
     every j in 0..i { are_apart(repeats[i], repeats[j]) }
   }
+}
+
+// ## What counts as the most
+
+spec fn is_one_layer(bones: [Bone]) -> Bool {
+  every bone in bones { bone.layer == bones[0].layer }
+}
+
+spec fn tops_separate_bones(most: Int, bones: [Bone]) -> Bool {
+  every rival: List<Bone> {
+    if are_separate(rival) and (every bone in rival { bones.has(bone) }) { rival.size <= most }
+  }
+}
+
+spec fn tops_separate_fragments(most: Int, fragments: [Bone]) -> Bool {
+  every rival: List<Bone> {
+    if are_separate(rival) and (every bone in rival { has_twin(fragments, bone) }) {
+      rival.size <= most
+    }
+  }
+}
+
+spec fn has_twin(fragments: [Bone], bone: Bone) -> Bool {
+  any twin in fragments { are_twins(twin, bone) }
+}
+
+spec fn are_twins(a: Bone, b: Bone) -> Bool {
+  a.is_broken
+    and b.is_broken
+    and a.kind == b.kind
+    and a.layer == b.layer
+    and a.side == b.side
+    and a.maturity == b.maturity
 }

@@ -2,7 +2,7 @@
 // proportions, which are only plausible.
 part census_lemmas
 
-import ./bones { Bone, BoneType, Maturity, Side }
+import ./bones { Bone, BoneType, Layer, Maturity, Side }
 import ./compatibility { could_be_one_bone, could_be_one_carcass }
 
 // Bones of one type, no two of which could be one bone. They're all from `side`, if that's given.
@@ -16,15 +16,23 @@ pub fn Repeat.animals(self) -> Int {
 }
 
 // No animal has bones in two of the repeats, so their numbers add up.
-pub fn minimum(evidence: [Repeat]) -> Int { evidence.sum(repeat => repeat.animals()) }
+pub fn minimum(evidence: [Repeat]) -> Int {
+  claim result == total(evidence)
+
+  evidence.sum(repeat => repeat.animals())
+}
 
 // Returns the repeats that prove the most animals.
 pub fn evidence(bones: [Bone]) -> List<Repeat> {
   claim if has_no_duplicates(bones) { is_evidence(result, bones) }
 
+  // No other repeats of these bones prove more.
+  claim tops_every_argument(total(result), bones)
+
   var found = List<Repeat>()
+  spec var done = List<Bone>()
   layers = bones.group_by(bone => bone.layer)
-  for _, in_layer in layers {
+  for layer, in_layer in layers {
     // What's been found is from earlier layers, so it shares no animal with this one.
     invariant if has_no_duplicates(bones) {
       every repeat in found {
@@ -32,8 +40,15 @@ pub fn evidence(bones: [Bone]) -> List<Repeat> {
       }
     }
 
+    invariant every bone in done { not _rest.has(bone.layer) }
+    invariant every bone in bones { _rest.has(bone.layer) or done.has(bone) }
+    invariant tops_every_argument(total(found), done)
+
     prove if has_no_duplicates(bones) { has_no_duplicates(in_layer) }
-    found += evidence_in_layer(in_layer)
+    best = evidence_in_layer(in_layer)
+    proof layers_add_up(layer, done, total(found), in_layer, total(best))
+    spec done += in_layer
+    found += best
   }
 
   found
@@ -44,9 +59,14 @@ pub fn evidence(bones: [Bone]) -> List<Repeat> {
 fn evidence_in_layer(bones: [Bone]) -> List<Repeat> {
   proved require is_one_layer(bones)
   claim if has_no_duplicates(bones) { is_evidence(result, bones) }
+  claim tops_every_argument(total(result), bones)
 
   together = best_repeat(bones)
-  apart = of_maturity(bones, :juvenile) + of_maturity(bones, :subadult) + of_maturity(bones, :adult)
+  juveniles = of_maturity(bones, :juvenile)
+  subadults = of_maturity(bones, :subadult)
+  adults = of_maturity(bones, :adult)
+  proof together_or_apart(bones, total(together), total(juveniles), total(subadults), total(adults))
+  apart = juveniles + subadults + adults
   if minimum(apart) > minimum(together) { apart } else { together }
 }
 
@@ -59,6 +79,8 @@ fn of_maturity(bones: [Bone], maturity: Maturity) -> List<Repeat> {
     }
   }
 
+  claim tops_every_repeat(total(result), bones.filter(bone => bone.maturity == maturity))
+
   best_repeat(bones.filter(bone => bone.maturity == maturity))
 }
 
@@ -70,12 +92,31 @@ fn best_repeat(bones: [Bone]) -> List<Repeat> {
     every repeat in result { is_repeat(repeat, bones) }
   }
 
+  claim tops_every_repeat(total(result), bones)
+
   var best = List<Repeat>()
-  for kind, of_kind in bones.group_by(bone => copy bone.kind) {
+  kinds = bones.group_by(bone => copy bone.kind)
+  for kind, of_kind in kinds {
+    invariant every rival: Repeat {
+      if is_citable(rival, bones) and not _rest.has(rival.kind) { rival.animals() <= total(best) }
+    }
+
     prove if has_no_duplicates(bones) { has_no_duplicates(of_kind) }
-    for side in kind.known_sides() {
+    spec before = total(best)
+    sides = kind.known_sides()
+    for at, side in sides {
       invariant if has_no_duplicates(bones) {
         every repeat in best { is_repeat(repeat, bones) }
+      }
+
+      invariant total(best) >= before
+      invariant every rival: Repeat {
+        if is_citable(rival, bones)
+            and rival.kind == kind
+            and rival.side is some(its)
+            and sides[..at].has(its) {
+          rival.animals() <= total(best)
+        }
       }
 
       on_side = of_kind.filter(bone => bone.side == side)
@@ -90,6 +131,9 @@ fn best_repeat(bones: [Bone]) -> List<Repeat> {
 }
 
 fn keep_better(edit best: List<Repeat>, take repeat: Repeat) {
+  claim best == old best or best == [old repeat]
+  claim total(best) == max(total(old best), (old repeat).animals())
+
   if repeat.animals() > minimum(best) { best = [repeat] }
 }
 
@@ -171,9 +215,37 @@ pub spec fn is_evidence(repeats: [Repeat], quarry: [Bone]) -> Bool {
 }
 
 // ## What counts as the most
+// Each `tops_…` says that no other choice from these bones beats `most`.
 
 spec fn is_one_layer(bones: [Bone]) -> Bool {
   every bone in bones { bone.layer == bones[0].layer }
+}
+
+pub spec fn total(repeats: [Repeat]) -> Int { repeats.sum(repeat => repeat.animals()) }
+
+// A repeat that anyone could point to. It's from one layer, and from a side that its type has.
+pub spec fn is_citable(repeat: Repeat, quarry: [Bone]) -> Bool {
+  is_repeat(repeat, quarry)
+    and not repeat.bones.is_empty()
+    and is_one_layer(repeat.bones)
+    and (repeat.side is not some(side) or repeat.kind.can_be_on(side))
+}
+
+// Repeats that anyone could add up, since no animal has bones in two of them.
+pub spec fn is_argument(repeats: [Repeat], quarry: [Bone]) -> Bool {
+  is_evidence(repeats, quarry) and every repeat in repeats { is_citable(repeat, quarry) }
+}
+
+spec fn tops_every_argument(most: Int, bones: [Bone]) -> Bool {
+  every rivals: List<Repeat> {
+    if is_argument(rivals, bones) { total(rivals) <= most }
+  }
+}
+
+spec fn tops_every_repeat(most: Int, bones: [Bone]) -> Bool {
+  most >= 0 and every rival: Repeat {
+    if is_citable(rival, bones) { rival.animals() <= most }
+  }
 }
 
 spec fn tops_separate_bones(most: Int, bones: [Bone]) -> Bool {

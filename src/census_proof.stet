@@ -1,6 +1,6 @@
-// Why the minimum is never too high. It's a counting argument: a skeleton holds only so many of a
-// repeat's bones, and no skeleton holds bones of two repeats.
-import ./bones { Bone }
+// The minimum's two bounds, in terms of the quarry alone. That it's never too high is a counting
+// argument: a skeleton holds only so many of a repeat's bones, and none holds bones of two repeats.
+import ./bones { Bone, BoneType, Layer, Side }
 import ./census { Repeat, are_separate, has_no_duplicates, is_evidence, is_repeat }
 import ./skeleton { Element, Skeleton }
 
@@ -11,6 +11,37 @@ pub proof fn no_smaller_herd(quarry: [Bone], herd: [Skeleton]) {
   claim census.minimum(census.evidence(quarry)) <= herd.size
 
   animals_add_up(census.evidence(quarry), quarry, herd)
+}
+
+// That many animals have room for all of a layer's whole bones of a type, whether they're counted
+// on one side or on all together.
+pub proof fn whole_bones_are_counted(quarry: [Bone], layer: Layer, kind: BoneType, side: Side?) {
+  require quarry.all_distinct(bone => bone.label)
+  require side is not some(known) or kind.known_sides().has(known)
+  claim quarry.count(bone => is_whole(bone, layer, kind, side))
+    <= census.minimum(census.evidence(quarry)) * kind.per_animal(side)
+
+  repeat = Repeat { kind, side, bones: quarry.filter(bone => is_whole(bone, layer, kind, side)) }
+  prove has_no_duplicates(repeat.bones)
+  rivals = if repeat.bones.is_empty() { [] } else { [repeat] }
+  prove census.is_argument(rivals, quarry)
+  prove census.total(rivals) == repeat.animals()
+}
+
+// Even one fragment, of no known side or maturity, is from an animal.
+pub proof fn any_bone_is_counted(quarry: [Bone]) {
+  claim if not quarry.is_empty() { census.minimum(census.evidence(quarry)) >= 1 }
+
+  bone = quarry.first() else return
+  rivals = [Repeat { kind: bone.kind, side: none, bones: [bone] }]
+  prove census.is_argument(rivals, quarry) and census.total(rivals) == 1
+}
+
+spec fn is_whole(bone: Bone, layer: Layer, kind: BoneType, side: Side?) -> Bool {
+  not bone.is_broken
+    and bone.layer == layer
+    and bone.kind == kind
+    and (side is none or side == some(bone.side))
 }
 
 spec fn is_in(bone: Bone, elements: [Element]) -> Bool {

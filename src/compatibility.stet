@@ -46,6 +46,10 @@ pub fn are_compatible(proportions: Proportions, a: Bone, b: Bone) -> Bool {
 
 // The part of being compatible that doesn't depend on the lead's proportions.
 pub fn could_be_one_carcass(a: Bone, b: Bone) -> Bool {
+  claim result
+    == (a.layer == b.layer
+      and (a.maturity == b.maturity or a.maturity is :unknown or b.maturity is :unknown))
+
   a.layer == b.layer and not maturities_differ(a.maturity, b.maturity)
 }
 

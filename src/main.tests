@@ -25,8 +25,10 @@ fn with_token(name: Str, token: Str) -> TestClient {
 
 fn lead() -> TestClient { with_token("admin", admin_token) }
 
-fn add_excavator(name: Str) -> TestClient {
-  body = json.object().text("name", name).text("role", "excavator").finish()
+fn add_excavator(name: Str) -> TestClient { add_account(name, "excavator") }
+
+fn add_account(name: Str, role: Str) -> TestClient {
+  body = json.object().text("name", name).text("role", role).finish()
   id = lead().post("/accounts", body).int_at("id")
   with_token(name, lead().post("/accounts/{id}/token", "").text_at("token"))
 }
@@ -48,6 +50,16 @@ test "only a lead hands out tokens, and a new token ends the last one" {
     expect ann.post("/accounts/2/token", "").status() == 403
     expect lead().post("/accounts/2/token", "").status() == 201
     expect ann.get("/bone-types").status() == 401
+  })
+}
+
+test "a second lead has a lead's rights, and a new token ends no one else's" {
+  with_server(() => {
+    (ann, bo, cy) = (add_excavator("ann"), add_account("bo", "lead"), add_excavator("cy"))
+    expect bo.put("/bone-types/femur", `{"is_paired":true,"count":1}`).status() == 204
+    expect bo.post("/accounts/3/token", "").status() == 201
+    expect [ann, bo, cy, lead()].map(member => member.get("/bone-types").status())
+      == [200, 401, 200, 200]
   })
 }
 
@@ -136,6 +148,17 @@ test "a record that makes no sense is refused, by its field" {
       reply = ann.post("/bones", body)
       expect reply.status() == 400 and reply.text_at("field") == field
     }
+  })
+}
+
+test "text that Postgres can't store is refused, and isn't the server's fault" {
+  with_dig(ann => {
+    expect ann.post("/skeletons", `{"name":"a\u0000b"}`).status() == 400
+    expect lead().post("/accounts", `{"name":"a\u0000b","role":"lead"}`).status() == 400
+    expect ann.get("/bones/%00").status() == 400
+    expect ann.get("/bones?after=%00").status() == 400
+    expect ann.get("/bones?type=%00").status() == 400
+    expect lead().delete("/bone-types/%00").status() == 400
   })
 }
 

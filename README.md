@@ -58,16 +58,40 @@ A reason has a `message`, the `bones` that stand in the way, and a `code`: `no_r
 Lists of bones, skeletons, candidates and exclusions come in pages. They take `limit`, and if a reply has `next`, pass that as `after`. A write that's sent again with the same `Idempotency-Key` header isn't done twice. A request for a token is the exception, and always gets a new one.
 
 ## What's proved, and what's tested
-These are proved of the rules, for all bones and proportions:
+### Proved
+These hold of the functions that apply the rules, for all bones and proportions.
+
+Skeletons:
 - A skeleton never holds more of a bone than one animal has, in all or on one side. Only fragments that could be one bone share a place.
 - Every two bones in a skeleton are compatible: they're from one layer, their maturities aren't known to differ, and their lengths are in proportion.
+- A skeleton takes any new bone that would keep those rules. The bone goes in the place that was asked for, and nothing else changes. A refusal changes nothing.
 - A broken bone is never too short, and breaking a bone never separates it from one that it belonged with.
-- A bone is a candidate exactly when the skeleton would accept it in some place. Any other gets at least one reason, and a reason about layer, maturity or length is true of each bone that it cites.
-- The minimum is never too high. However the bones are shared out among skeletons, and whichever fragments are joined, it takes at least that many. It only cites recorded bones, and no two in a group could be one bone.
 
-These are only tested:
-- That a skeleton isn't called full when it has room, and that the minimum is as high as it could be when every side and maturity is known. Both are compared with a brute-force model.
-- Reading and saving rows, paging, the gaps, the wording of reasons and which bones a `no_room` cites.
-- Who may use each route, and that simultaneous requests can't break a skeleton.
+Candidates and exclusions:
+- A bone is a candidate exactly when the skeleton would accept it in some place. Any other gets at least one reason.
+- A reason about layer, maturity or length is true of each bone that it cites, and no bone that clashes in one of those ways is left out.
+- An excluded bone gets `no_room` exactly when it has no place. That cites at least one of the skeleton's bones, and only ones of the same type.
+- Of the bones that were read, a page holds the first that are wanted, up to its limit. It has a `next` exactly when there are more.
 
-A stored skeleton is checked against the rules each time it's read, and again whenever one of its bones, types or proportions changes. The database itself keeps labels unique, and a bone in one skeleton. test/full_quarry.py, which needs Python and psql, runs the built server with every quota full.
+The minimum:
+- It's never too high. However the bones are shared out among skeletons, and whichever fragments are joined, it takes at least that many. It only cites recorded bones, and no two in a group could be one bone.
+- It's as high as repeated bones can show. No other groups add up to more, where a group is bones of one type and layer of which no two could be one bone, and no animal could have bones in two groups.
+- So that many animals have room for a layer's whole bones of any type, on each side and in all, and it's never 0 if there's a bone.
+
+### Where the proofs stop
+- They begin at the values that a route has read, and end at the answer that it's given. They don't cover SQL, which rows a route picks, what it saves, or the JSON that it sends.
+- They cover the calls that return, and don't show that a call can't panic or run out of time.
+- The minimum's upper bound, and its room for whole bones, suppose that no two bones have one label. The database sees to that.
+- The minimum isn't proved to be enough animals for all of the bones. Where sides or maturities are unknown, it may not be.
+
+### Checked at run time
+- At each commit, the database refuses a write that would leave a skeleton with too many of a bone, joined pieces that couldn't be one bone, two layers, two known maturities, or lengths out of proportion. It also refuses a side that doesn't suit a bone's type. That holds whichever route writes, but the SQL of those rules is only tested.
+- The database keeps labels unique, and a bone in one skeleton.
+- A stored skeleton is built again by the proved functions when it's shown, searched or added to, and when one of its bones is corrected, or a count or a proportion that bears on it is set.
+
+### Only tested
+- That the routes read, save and reply as they should, and accept what's valid. Drawn sequences of writes go to the server and to a plain model, and the replies, bones, gaps, candidates and exclusions have to agree, page by page. For the minimum, that test only shows that the route gives the proved function's answer for all of the bones.
+- That the minimum is enough animals when every side and maturity is known. It's compared with a brute-force search.
+- The wording of reasons and of evidence, and just which bones a `no_room` or a `not_one_bone` cites.
+- Who may use each route, that a retry isn't done twice, and that simultaneous requests can't break a skeleton.
+- The quotas. test/full_quarry.py, which needs Python and psql, runs the built server with every quota full. It loads its sample rows with the database's rules turned off.

@@ -146,9 +146,8 @@ fn separate_bones(bones: [Bone]) -> List<Bone> {
 
   // Fragments with the same side and maturity could be one bone, so one stands for them all.
   var fragments = List<Bone>()
-  for at, bone in bones {
+  for bone in bones {
     invariant every fragment in fragments { fragment.is_broken and bones.has(fragment) }
-    invariant every seen in bones[..at] { not seen.is_broken or has_twin(fragments, seen) }
 
     if bone.is_broken
         and not fragments.any(

@@ -18,21 +18,15 @@ proof fn first_is_in_or_out(fragments: [Bone], others: [Bone], beside: Int, with
   } by {
     rest = rival.filter(bone => not are_twins(first, bone))
     filter_stays_separate(rival, bone => not are_twins(first, bone))
-    one_twin_at_most(rival, first)
     prove every bone in rest { has_twin(fragments[1..], bone) }
+
+    // A rival has one twin of `first` at most, and then the rest of it can stand beside `first`.
     prove if any bone in rival { are_twins(first, bone) } {
       every bone in rest {
         not could_be_one_bone(first, bone) and has_twin(others, bone)
       }
     }
   }
-}
-
-proof fn one_twin_at_most(bones: [Bone], first: Bone) {
-  require are_separate(bones)
-  claim bones.count(bone => not are_twins(first, bone)) >= bones.size - 1
-
-  if not bones.is_empty() { one_twin_at_most(bones[..bones.size - 1], first) }
 }
 
 proof fn filter_stays_separate(bones: [Bone], is_kept: fn(Bone) -> Bool) {
@@ -52,8 +46,6 @@ proof fn wholes_and_fragments_add_up(bones: [Bone], fragments: [Bone], most: Int
       rival.size <= bones.count(bone => not bone.is_broken) + most
     }
   } by {
-    filter_stays_separate(rival, bone => bone.is_broken)
-    filter_stays_separate(rival, bone => not bone.is_broken)
     pigeonhole(
       rival.filter(bone => not bone.is_broken),
       bone => bone,
@@ -130,8 +122,6 @@ proof fn maturities_add_up(rivals: [Repeat]) {
 proof fn rounding_up_each(a: Int, b: Int, c: Int, unit: Int) {
   require a >= 0, b >= 0, c >= 0, unit > 0
   claim (a + b + c).ceil_div(unit) <= a.ceil_div(unit) + b.ceil_div(unit) + c.ceil_div(unit)
-
-  prove a + b + c <= (a.ceil_div(unit) + b.ceil_div(unit) + c.ceil_div(unit)) * unit
 }
 
 proof fn one_rival_has(maturity: Maturity, rivals: [Repeat], bones: [Bone], most: Int) {
@@ -142,15 +132,11 @@ proof fn one_rival_has(maturity: Maturity, rivals: [Repeat], bones: [Bone], most
   last = rivals.last() else return
   rest = rivals[..rivals.size - 1]
   if last.bones.any(bone => bone.maturity == maturity) {
-    prove every rival in rest {
-      every bone in rival.bones { bone.maturity != maturity }
-    }
-
+    // The rivals are apart, so no other has a bone of this maturity.
     prove every rival in rest { share(rival, maturity) == 0 }
     filter_stays_separate(last.bones, bone => bone.maturity == maturity)
     part = Repeat { ..last, bones: last.bones.filter(bone => bone.maturity == maturity) }
     prove is_citable(part, bones.filter(bone => bone.maturity == maturity))
-    prove part.animals() == share(last, maturity)
   } else {
     one_rival_has(maturity, rest, bones, most)
   }

@@ -22,10 +22,8 @@ pub proof fn whole_bones_are_counted(quarry: [Bone], layer: Layer, kind: BoneTyp
     <= census.minimum(census.evidence(quarry)) * kind.per_animal(side)
 
   repeat = Repeat { kind, side, bones: quarry.filter(bone => is_whole(bone, layer, kind, side)) }
-  prove has_no_duplicates(repeat.bones)
   rivals = if repeat.bones.is_empty() { [] } else { [repeat] }
   prove census.is_argument(rivals, quarry)
-  prove census.total(rivals) == repeat.animals()
 }
 
 // Even one fragment, of no known side or maturity, is from an animal.

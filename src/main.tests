@@ -63,6 +63,14 @@ test "a second lead has a lead's rights, and a new token ends no one else's" {
   })
 }
 
+test "the first lead gets no new token, since that couldn't end ADMIN_TOKEN" {
+  with_server(() => {
+    refusal = add_account("bo", "lead").post("/accounts/1/token", "")
+    expect refusal.status() == 409 and refusal.text_at("code") == "token_is_setting"
+    expect lead().get("/bone-types").status() == 200
+  })
+}
+
 test "only a lead says how many of each bone an animal has" {
   with_server(() => {
     ann = add_excavator("ann")

@@ -5,7 +5,7 @@ import sql
 import tasks
 import server/access_test { Customer }
 import server/db { Schema }
-import server/scenarios { Reply, TestClient, anonymous, as_user }
+import server/scenarios { Reply, TestClient, anonymous, as_user, start }
 import server/test_db
 import ./drawn_requests
 
@@ -68,6 +68,45 @@ test "the first lead gets no new token, since that couldn't end ADMIN_TOKEN" {
     refusal = add_account("bo", "lead").post("/accounts/1/token", "")
     expect refusal.status() == 409 and refusal.text_at("code") == "token_is_setting"
     expect lead().get("/bone-types").status() == 200
+  })
+}
+
+type Renewal = ask_for_token(Int) | change_admin_token
+
+test "an account's newest token signs in, and no earlier one does" {
+  ways: List<Renewal> = [
+    :change_admin_token,
+    :ask_for_token(1),
+    :ask_for_token(2),
+    :ask_for_token(3),
+  ]
+  renewals = [ways[each(0..4)], ways[each(0..4)]]
+  with_server(() => {
+    for role in ["lead", "excavator"] { _ = add_account(role, role) }
+    var issued: List<Text> = [admin_token], newest = Map<Int, Text>()
+    newest[1] = admin_token
+    for step, renewal in renewals {
+      (id, token) = match renewal {
+        :ask_for_token(account) => {
+          reply = with_token("admin", newest[1]).post("/accounts/{account}/token", "")
+          if account == 1 and reply.status() == 409 { continue }
+          (account, reply.text_at("token"))
+        }
+        :change_admin_token => {
+          changed = "{admin_token}, version {step}"
+          Keys.put("ADMIN_TOKEN", changed)
+          start([])
+          (1, changed)
+        }
+      }
+
+      newest[id] = token
+      issued.push(token)
+      for each in issued {
+        expect with_token("holder", each).get("/bone-types").status()
+          == if newest.values().has(each) { 200 } else { 401 }
+      }
+    }
   })
 }
 

@@ -8,7 +8,7 @@ Build it with `stet release`, which writes the program to out/. It needs Postgre
 | Setting | |
 |-|-|
 | `DATABASE_URL` | A Postgres URL |
-| `ADMIN_TOKEN` | The first lead's bearer token, of 16 bytes or more |
+| `ADMIN_TOKEN` | The bearer token of the first lead, who is account 1. It needs 16 bytes or more |
 | `HOST`, `PORT` | Where it listens, which is 127.0.0.1:8080 unless you say |
 | `HOSTS` | The names that it's called by, if it has any |
 
@@ -39,7 +39,7 @@ Each takes a bearer token, apart from `GET /healthz`. The whole team shares the 
 | Route | What it does |
 |-|-|
 | `POST /accounts` ★ | Adds `{name, role}`, where the role is `excavator` or `lead` |
-| `POST /accounts/:id/token` ★ | Returns a new token for the account, and ends its last one |
+| `POST /accounts/:id/token` ★ | Returns a new token for the account, and ends its last one. Account 1 gets a 409, since its token is changed by setting `ADMIN_TOKEN` |
 | `GET /bone-types`, `PUT` ★ or `DELETE` ★ `/bone-types/:name` | `{is_paired, count}` says that one animal has `count` of these, on each side if they're paired |
 | `GET /proportions`, `PUT` ★ or `DELETE` ★ `/proportions/:type/:to` | `{min, max}` bounds the length of a `type` over that of a `to`, to three places. `femur/femur` says how alike the two femora are |
 | `POST /bones` | Records a bone, as above. Its side is `left`, `right` or `unknown`, or `midline` if its type is unpaired. Its maturity is `juvenile`, `subadult`, `adult` or `unknown` |

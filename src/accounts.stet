@@ -1,4 +1,5 @@
 // A lead adds accounts, and hands out their tokens.
+import error
 import json { Json }
 import sql { Row }
 import server/auth
@@ -29,6 +30,13 @@ fn add_account(lead: Lead, edit tx: Tx, new: NewAccount) -> Created<Added> {
 
 // The account's last token stops working. `must_change` fails with 404 if no row matches.
 fn replace_token(lead: Lead, edit tx: Tx, id: Int) -> http.Response {
+  if id == access.admin_id {
+    fail error.conflict(
+      "to replace this account's token, change ADMIN_TOKEN",
+      code: "token_is_setting",
+    )
+  }
+
   token = auth.new_token()
   tx.must_change(
     "update {access.accounts_for_lead(lead)} set token_hash = {token.hash} where id = {id}"

@@ -142,5 +142,14 @@ pub Migrations is db.Schema {
             or kind.longest > proportion.max * other.shortest_whole)
         """,
     ).ignorable(),
+    // The first account's only token is ADMIN_TOKEN.
+    db.step(
+      "admin_has_no_stored_token",
+      """
+        update account set token_hash = null where id = 1;
+        alter table account
+          add constraint admin_has_no_stored_token check (id <> 1 or token_hash is null)
+        """,
+    ).ignorable(),
   ]
 }

@@ -71,6 +71,16 @@ test "the first lead gets no new token, since that couldn't end ADMIN_TOKEN" {
   })
 }
 
+test "a token that an older build stored for the first lead is ended, and no one else's" {
+  rows: Sql = """
+    update account set token_hash = 'old';
+    insert into account (name, role, token_hash) values ('bo', 'lead', 'kept')
+    """
+  test_db.run(main, database.Migrations.steps[..7], inserts: [rows], () => {
+    expect test_db.rows("select name from account where token_hash is not null") == [["bo"]]
+  })
+}
+
 type Renewal = ask_for_token(Int) | change_admin_token
 
 test "an account's newest token signs in, and no earlier one does" {

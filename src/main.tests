@@ -452,6 +452,22 @@ test "a correction that would break a skeleton is refused" {
   })
 }
 
+test "a refused correction is about the corrected bone, and cites all that it clashes with" {
+  with_dig(ann => {
+    expect set_proportion("humerus/femur", "0.7", "0.9").status() == 204
+    record(ann, [
+      bone_json("F1", "femur", "left", 1800),
+      bone_json("H1", "humerus", "left", 1400),
+      bone_json("H2", "humerus", "right", 1400),
+    ])
+
+    _ = propose(ann, "A", ["F1", "H1", "H2"])
+    refusal = ann.patch("/bones/F1", `{"length_mm":5000}`)
+    expect refusal.text_at("bone") == "F1" and refusal.text_at("reasons.0.code") == "too_long"
+    expect refusal.json_at("reasons.0.bones") == `["H1","H2"]`
+  })
+}
+
 test "a count or a proportion that would break a skeleton is refused" {
   with_dig(ann => {
     record(ann, ["C1", "C2"].map(label => bone_json(label, "cervical", "midline", 600)))

@@ -97,6 +97,26 @@ fn write(lead: TestClient, edit dig: Dig, wanted: Write) {
   }
 
   expect answer == dig.write(wanted)
+  if answer == :conflict("does_not_fit") { compare_misfit(reply, dig, wanted) }
+}
+
+data ShownMisfit is Json { skeleton: Int, bone: Text, reasons: List<ShownReason> }
+
+// If a write is about one bone, so is its refusal, which leaves out none of that bone's clashes.
+fn compare_misfit(reply: Reply, dig: Dig, wanted: Write) {
+  var tried = copy dig
+  (id, label) = match wanted {
+    :assign(skeleton, bone, _) => (skeleton, copy bone)
+    :correct(new) => {
+      tried.records[new.label] = new
+      (dig.holder(new.label) else panic("a loose bone was refused"), copy new.label)
+    }
+    else => return
+  }
+
+  shown = json.decode<ShownMisfit>(reply.body)
+  expect shown.skeleton == id and shown.bone == label and not shown.reasons.is_empty()
+  expect cited_clashes(shown.reasons) == tried.clashes(id, label)
 }
 
 fn send(lead: TestClient, dig: Dig, wanted: Write) -> Reply {
@@ -221,11 +241,14 @@ fn compare_searches(lead: TestClient, dig: Dig, id: Int, kind: Text?) {
     expect not each.reasons.is_empty()
     expect each.reasons.any(reason => reason.code == "no_room")
       == not dig.has_room(id, each.bone.label)
-    cited = each.reasons
-      .filter(reason => reason.code != "no_room")
-      .flat_map(reason => reason.bones.map(label => (copy reason.code, copy label)))
-    expect Set.of(cited) == dig.clashes(id, each.bone.label)
+    expect each.reasons.all(reason => reason.code != "not_one_bone")
+    expect cited_clashes(each.reasons) == dig.clashes(id, each.bone.label)
   }
+}
+
+fn cited_clashes(reasons: [ShownReason]) -> Set<(Text, Text)> {
+  clashes = reasons.filter(reason => reason.code != "no_room" and reason.code != "not_one_bone")
+  Set.of(clashes.flat_map(reason => reason.bones.map(label => (copy reason.code, copy label))))
 }
 
 // The census has its own proofs and tests. This shows that the route gives it every bone, and

@@ -53,7 +53,7 @@ Each takes a bearer token, apart from `GET /healthz`. The whole team shares the 
 | `GET /skeletons/:id/exclusions` | The other loose bones, each with all of its `reasons`. Takes `type` |
 | `GET /minimum` | The least number of `animals`, and the `evidence`: groups of repeated bones, whose own numbers add up to it |
 
-A reason has a `message`, the `bones` that stand in the way, and a `code`: `no_room`, `other_layer`, `other_maturity`, `too_long`, `too_short`, or for a join `not_one_bone`. A write that would break a skeleton gets a 409 with the code `does_not_fit`, and the same reasons.
+A reason has a `message`, the `bones` that stand in the way, and a `code`: `no_room`, `other_layer`, `other_maturity`, `too_long`, `too_short`, or for a join `not_one_bone`. A write that would break a skeleton gets a 409 with the code `does_not_fit`, the `skeleton`, a `bone` and its `reasons`. That's the bone that was being assigned or corrected. For a count or a proportion, it's the first that wouldn't fit, in the first skeleton that has one.
 
 Lists of bones, skeletons, candidates and exclusions come in pages. They take `limit`, and if a reply has `next`, pass that as `after`. A write that's sent again with the same `Idempotency-Key` header isn't done twice. A request for a token is the exception, and always gets a new one.
 

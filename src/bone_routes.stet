@@ -69,7 +69,8 @@ fn record_bone(_: Member, edit tx: Tx, new: BoneRecord) -> Created<Recorded> {
 }
 
 fn correct_bone(_: Member, edit tx: Tx, label: Str, patch: http.Patch<BoneRecord>) {
-  new = patch.applied_to(BoneRecord.of(error.found(quarry.find_bone(edit tx, label)).bone))
+  stored = error.found(quarry.find_bone(edit tx, label))
+  new = patch.applied_to(BoneRecord.of(stored.bone))
   if new.label != label {
     fail error.with_field(error.bad_request("can't be changed"), "label")
   }
@@ -82,7 +83,7 @@ fn correct_bone(_: Member, edit tx: Tx, label: Str, patch: http.Patch<BoneRecord
     where label = {label}
     """)
 
-  quarry.recheck_skeletons(edit tx, "label = {label}")
+  if stored.skeleton_id is some(id) { quarry.recheck_bone(edit tx, id, label) }
 }
 
 fn delete_bone(_: Lead, edit tx: Tx, label: Str) {

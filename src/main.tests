@@ -439,8 +439,8 @@ test "a correction that would break a skeleton is refused" {
       (`{"type":"humerus","side":"left"}`, "no_room"),
       (`{"layer":2}`, "other_layer"),
       (`{"maturity":"juvenile"}`, "other_maturity"),
-      (`{"is_broken":false}`, "too_long"),
-      (`{"length_mm":2001}`, "too_short"),
+      (`{"is_broken":false}`, "too_short"),
+      (`{"length_mm":2001}`, "too_long"),
     ] {
       expect ann.patch("/bones/F2", patch).text_at("reasons.0.code") == code
       expect ann.get("/bones/F2").contains(femur.trim_suffix("}"))

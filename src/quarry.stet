@@ -43,10 +43,17 @@ pub fn all_types(edit tx: Tx) -> List<BoneType> {
   tx.all<BoneType>("select * from {access.bone_types()} order by name")
 }
 
-// Adds the skeleton's bones one by one, so this fails with 409 if its rows break a rule.
 pub fn load_skeleton(edit tx: Tx, id: Int, take known: Proportions) -> Skeleton {
-  rows =
-    tx.all<Stored>("select * from {all_bones()} where skeleton_id = {id} order by element, label")
+  assemble(id, held_by(edit tx, id), known)
+}
+
+fn held_by(edit tx: Tx, id: Int) -> List<Stored> {
+  tx.all<Stored>("select * from {all_bones()} where skeleton_id = {id} order by element, label")
+}
+
+// Adds the bones in turn, and fails with 409 at the first that doesn't fit. Each element's rows
+// have to be together.
+fn assemble(id: Int, rows: [Stored], take known: Proportions) -> Skeleton {
   var built = Skeleton(known)
   for at, pieces in rows.chunks_by(row => row.element) {
     for nth, piece in pieces {
@@ -59,6 +66,16 @@ pub fn load_skeleton(edit tx: Tx, id: Int, take known: Proportions) -> Skeleton 
 
 pub fn add_or_refuse(edit built: Skeleton, id: Int, bone: Bone, place: Place) {
   if not built.add(bone, place) { fail reasons.misfit(built, id, bone, place) }
+}
+
+// Call this after correcting a bone of skeleton `id`. It fails with 409, and so undoes the write,
+// if the bone no longer fits. That bone is added last, so that the reasons are about it.
+pub fn recheck_bone(edit tx: Tx, id: Int, label: Str) {
+  var rows = held_by(edit tx, id)
+  element =
+    (rows.first_where(row => row.bone.label == label) else panic("it holds the bone")).element
+  rows.sort_by(row => (row.element == element, row.bone.label == label))
+  _ = assemble(id, rows, proportions(edit tx))
 }
 
 // Call this after a write that could put a skeleton in the wrong. It fails with 409, and so undoes

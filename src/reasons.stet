@@ -66,8 +66,10 @@ fn length_message(proportions: Proportions, fault: Str, bone: Bone, other: Bone)
   (kind, to) = if is_as_given { (bone.kind, other.kind) } else { (other.kind, bone.kind) }
   proportion = proportions.get((kind.id, to.id)) else panic("only a proportion rules out a length")
   (low, high) = (proportion.min.text(), proportion.max.text())
+  both_ways = if kind == to { ", taken both ways round," } else { "" }
   "At {length(bone)}, it's too {fault} for {other.label}, at {length(other)}. "
-    + "The length of {kind.name} over {to.name} has to be {low.without_trailing_zeros()} to {high.without_trailing_zeros()}."
+    + "The length of {kind.name} over {to.name}{both_ways} has to be "
+    + "{low.without_trailing_zeros()} to {high.without_trailing_zeros()}."
 }
 
 fn length(bone: Bone) -> Text {

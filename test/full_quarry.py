@@ -129,6 +129,28 @@ def full_quarry():
     assert expect(200, "GET", "/minimum")["animals"] == 3000
 
 
+# Other writes may have to wait for this one.
+def quickly(status, method, path, body=None):
+    start = time.monotonic()
+    expect(status, method, path, body)
+    assert time.monotonic() - start < 6, f"{method} {path} was too slow"
+
+
+def quick_writes(pieces, types):
+    print(f"Skeletons of {pieces} pieces, of {types} types")
+
+    # Where an animal couldn't have that many bones, they're joined fragments.
+    is_joined = pieces > 199 * types
+    sql(f"""truncate bone;
+            update bone_type set count = 200;
+            insert into bone select lpad(n::text, 40, '0'), n % {types} + 1, 'left', 1000, {is_joined},
+              'adult', 0, n / {pieces} + 2, {f"n % {types}" if is_joined else "n"}
+              from generate_series(0, 48999) n where n % {types} + 1 in (select id from bone_type)""")
+    quickly(204, "PUT", "/bone-types/t1", {"is_paired": True, "count": 199})
+    quickly(204, "PUT", "/proportions/t2/t1", {"min": 0.7, "max": 1.3})
+    quickly(204, "PUT", "/proportions/t1/t2", {"min": 0.7, "max": 1.3})
+
+
 def wait_until_up():
     for _ in range(300):
         try:
@@ -143,6 +165,8 @@ try:
     wait_until_up()
     many_excavators()
     full_quarry()
+    quick_writes(500, 500)
+    quick_writes(1000, 1)
 finally:
     server.terminate()
     server.wait()

@@ -9,6 +9,7 @@ import urllib.request
 from concurrent.futures import ThreadPoolExecutor
 
 TOKEN = "the-admin-token-for-this-script"
+MAX_WRITE_SECONDS = 6  # Other writes may have to wait for one.
 
 
 def call(method, path, body=None):
@@ -28,8 +29,10 @@ def call(method, path, body=None):
 def expect(status, method, path, body=None):
     start = time.monotonic()
     got, reply = call(method, path, body)
-    print(f"{time.monotonic() - start:6.2f} s  {got} {method} {path}", flush=True)
+    seconds = time.monotonic() - start
+    print(f"{seconds:6.2f} s  {got} {method} {path}", flush=True)
     assert got == status, reply
+    assert method == "GET" or seconds < MAX_WRITE_SECONDS, f"{method} {path} was too slow"
     return reply
 
 
@@ -129,13 +132,6 @@ def full_quarry():
     assert expect(200, "GET", "/minimum")["animals"] == 3000
 
 
-# Other writes may have to wait for this one.
-def quickly(status, method, path, body=None):
-    start = time.monotonic()
-    expect(status, method, path, body)
-    assert time.monotonic() - start < 6, f"{method} {path} was too slow"
-
-
 def quick_writes(pieces, types):
     print(f"Skeletons of {pieces} pieces, of {types} types")
 
@@ -143,12 +139,25 @@ def quick_writes(pieces, types):
     is_joined = pieces > 199 * types
     sql(f"""truncate bone;
             update bone_type set count = 200;
+            insert into skeleton values (2, '2') on conflict do nothing;
             insert into bone select lpad(n::text, 40, '0'), n % {types} + 1, 'left', 1000, {is_joined},
               'adult', 0, n / {pieces} + 2, {f"n % {types}" if is_joined else "n"}
               from generate_series(0, 48999) n where n % {types} + 1 in (select id from bone_type)""")
-    quickly(204, "PUT", "/bone-types/t1", {"is_paired": True, "count": 199})
-    quickly(204, "PUT", "/proportions/t2/t1", {"min": 0.7, "max": 1.3})
-    quickly(204, "PUT", "/proportions/t1/t2", {"min": 0.7, "max": 1.3})
+    expect(204, "PUT", "/bone-types/t1", {"is_paired": True, "count": 199})
+    expect(204, "PUT", "/proportions/t2/t1", {"min": 0.7, "max": 1.3})
+    expect(204, "PUT", "/proportions/t1/t2", {"min": 0.7, "max": 1.3})
+    expect(204, "DELETE", "/proportions/t1/t1")
+    expect(204, "PUT", "/bone-types/spare", {"is_paired": True, "count": 1})
+    expect(204, "PUT", "/proportions/t1/spare", {"min": 1, "max": 2})
+    expect(204, "DELETE", "/bone-types/spare")
+    expect(204, "PUT", "/proportions/t1/t1", {"min": 0.9, "max": 1.1})
+
+    expect(201, "POST", "/bones", bone(49000))
+    expect(204, "PATCH", f"/bones/{label(0)}", {"length_mm": 1001})
+    expect(204, "DELETE", f"/skeletons/2/bones/{label(0)}")
+    expect(204, "POST", "/skeletons/2/bones", {"label": label(0)})
+    expect(204, "DELETE", f"/bones/{label(0)}")
+    expect(204, "DELETE", "/skeletons/2")
 
 
 def wait_until_up():
@@ -165,8 +174,8 @@ try:
     wait_until_up()
     many_excavators()
     full_quarry()
-    quick_writes(500, 500)
-    quick_writes(1000, 1)
+    for pieces, types in [(1000, 1), (1000, 10), (1000, 100), (500, 500), (100, 100), (50, 1)]:
+        quick_writes(pieces, types)
 finally:
     server.terminate()
     server.wait()

@@ -87,7 +87,7 @@ The minimum:
 ### Checked at run time
 - At each commit, the database refuses a write that would leave a skeleton with too many of a bone, joined pieces that couldn't be one bone, two layers, two known maturities, or lengths out of proportion. It also refuses a side that doesn't suit a bone's type. That holds whichever route writes, but the SQL of those rules is only tested.
 - The database keeps labels unique, and a bone in one skeleton.
-- A stored skeleton is built again by the proved functions when it's shown, searched or added to, and when one of its bones is corrected, or a count or a proportion that bears on it is set.
+- A stored skeleton is built again by the proved functions when it's shown, searched or added to, and when one of its bones is corrected. When a count or a proportion is set, that's done for its bones of those types.
 
 ### Only tested
 - That the routes read, save and reply as they should, and accept what's valid. Drawn sequences of writes go to the server and to a plain model, and the replies, bones, gaps, candidates and exclusions have to agree, page by page. For the minimum, that test only shows that the route gives the proved function's answer for all of the bones.

@@ -55,7 +55,7 @@ fn set_bone_type(lead: Lead, edit tx: Tx, name: Str, new: NewBoneType) {
     fail error.conflict("there can be at most {max_bone_types} bone types", code: "full")
   }
 
-  quarry.recheck_skeletons(edit tx, "type_id = {id}")
+  quarry.recheck_types(edit tx, [id])
 }
 
 fn delete_bone_type(lead: Lead, edit tx: Tx, name: Str) {
@@ -113,7 +113,7 @@ fn set_proportion(lead: Lead, edit tx: Tx, name: Str, to: Str, new: NewProportio
     fail error.conflict("there can be at most {max_proportions} proportions", code: "full")
   }
 
-  quarry.recheck_skeletons(edit tx, "type_id = {kind.id}")
+  quarry.recheck_types(edit tx, [kind.id, other.id])
 }
 
 fn delete_proportion(lead: Lead, edit tx: Tx, name: Str, to: Str) {

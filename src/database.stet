@@ -151,5 +151,63 @@ pub Migrations is db.Schema {
           add constraint admin_has_no_stored_token check (id <> 1 or token_hash is null)
         """,
     ).ignorable(),
+    // A write to `bone_type` checks each skeleton once. If it were joined straight to `bone`, each
+    // would be checked again for every bone of that type. With `not exists`, Postgres hopes to stop
+    // early, and may walk the whole quarry in order of type for each skeleton.
+    db_rules.always(
+      "skeleton_has_room_for_each_type",
+      "skeleton",
+      """
+        0 = (
+          select count(*)
+          from (
+            select bone.type_id, count(distinct bone.element) as in_all,
+              count(distinct bone.element) filter (where bone.side = 'left') as on_left,
+              count(distinct bone.element) filter (where bone.side = 'right') as on_right
+            from bone where bone.skeleton_id = skeleton.id group by bone.type_id) held
+          where (
+            select held.in_all > bone_type.count * case when bone_type.is_paired then 2 else 1 end
+              or greatest(held.on_left, held.on_right) > bone_type.count
+            from bone_type where bone_type.id = held.type_id))
+        """,
+    ).ignorable(),
+    db_rules.drop("skeleton_has_room").ignorable(),
+    // Only a written bone or proportion can put a pair out of proportion, so just its own pairs are
+    // checked.
+    db_rules.on_insert("new_bone_is_in_proportion", "bone", bone_is_in_proportion).ignorable(),
+    db_rules.on_update("changed_bone_is_in_proportion", "bone", bone_is_in_proportion).ignorable(),
+    db_rules.on_insert("new_proportion_is_met", "proportion", proportion_is_met).ignorable(),
+    db_rules.on_update("changed_proportion_is_met", "proportion", proportion_is_met).ignorable(),
+    db_rules.drop("skeleton_is_in_proportion").ignorable(),
   ]
 }
+
+// These are parts of the steps above, so never edit them either.
+
+const bone_is_in_proportion: Literal = """
+  new.skeleton_id is null or not exists (
+    select 1 from bone other
+    where other.skeleton_id = new.skeleton_id
+      and ((
+          select (not new.is_broken and new.length_mm < proportion.min * other.length_mm)
+            or (not other.is_broken and new.length_mm > proportion.max * other.length_mm)
+          from proportion
+          where proportion.type_id = new.type_id and proportion.other_id = other.type_id)
+        or (
+          select (not other.is_broken and other.length_mm < proportion.min * new.length_mm)
+            or (not new.is_broken and other.length_mm > proportion.max * new.length_mm)
+          from proportion
+          where proportion.type_id = other.type_id and proportion.other_id = new.type_id)))
+  """
+
+const proportion_is_met: Literal = """
+  not exists (
+    select 1 from bone
+    where bone.skeleton_id is not null and bone.type_id in (new.type_id, new.other_id)
+    group by bone.skeleton_id
+    having min(bone.length_mm) filter (where bone.type_id = new.type_id and not bone.is_broken)
+        < new.min * max(bone.length_mm) filter (where bone.type_id = new.other_id)
+      or max(bone.length_mm) filter (where bone.type_id = new.type_id)
+        > new.max
+          * min(bone.length_mm) filter (where bone.type_id = new.other_id and not bone.is_broken))
+  """

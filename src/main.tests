@@ -562,7 +562,7 @@ fn expect_broken(rule: Str, write: sql.Statement) {
 
 test "the database refuses more of a bone than one animal has" {
   with_tight_skeleton(() => {
-    rule = "skeleton_has_room"
+    rule = "skeleton_has_room_for_each_type"
     expect_broken(rule, "update bone set skeleton_id = 2, element = 9 where label = 'LOOSE'")
     expect_broken(rule, "insert into bone values ('N', 3, 'midline', 600, true, 'adult', 1, 2, 9)")
     expect_broken(rule, "update bone set element = 9 where label = 'F3'")
@@ -592,13 +592,18 @@ test "the database refuses bones that clash in a skeleton" {
       "update bone set maturity = 'juvenile' where label = 'F3'",
     )
 
-    rule = "skeleton_is_in_proportion"
+    rule = "changed_bone_is_in_proportion"
     expect_broken(rule, "update bone set length_mm = 699 where label = 'H1'")
     expect_broken(rule, "update bone set length_mm = 901 where label = 'H2'")
     expect_broken(rule, "update bone set length_mm = 1001 where label = 'F3'")
-    expect_broken(rule, "update proportion set min = 0.701")
-    expect_broken(rule, "update proportion set max = 0.899")
-    expect_broken(rule, "insert into proportion values (3, 1, 0.1, 0.5)")
+    expect_broken(rule, "update bone set length_mm = 999 where label = 'F1'")
+    expect_broken(
+      "new_bone_is_in_proportion",
+      "insert into bone values ('N', 1, 'right', 1001, true, 'adult', 1, 2, 4)",
+    )
+    expect_broken("changed_proportion_is_met", "update proportion set min = 0.701")
+    expect_broken("changed_proportion_is_met", "update proportion set max = 0.899")
+    expect_broken("new_proportion_is_met", "insert into proportion values (3, 1, 0.1, 0.5)")
   })
 }
 
@@ -624,7 +629,10 @@ test "a quarry from before the database had these rules gets them" {
       ('F3', 1, 'unknown', 1100, true, 'unknown', 1, 1, 2)
     """
   test_db.run(main, database.Migrations.steps[..7], inserts: [rows], () => {
-    expect_broken("skeleton_has_room", "update bone set element = 3 where label = 'F3'")
+    expect_broken(
+      "skeleton_has_room_for_each_type",
+      "update bone set element = 3 where label = 'F3'",
+    )
     expect lead().get("/skeletons/1").int_at("elements.size") == 2
   })
 }

@@ -2,7 +2,7 @@
 import error
 import sql { Row }
 import server/db { Tx }
-import ./access { Bones }
+import ./access
 import ./bones { Bone, BoneType }
 import ./compatibility { Proportion, Proportions }
 import ./reasons
@@ -78,15 +78,19 @@ pub fn recheck_bone(edit tx: Tx, id: Int, label: Str) {
   _ = assemble(id, rows, proportions(edit tx))
 }
 
-// Call this after a write that could put a skeleton in the wrong. It fails with 409, and so undoes
-// the write, if a skeleton that holds any of `changed` now breaks a rule.
-pub fn recheck_skeletons(edit tx: Tx, changed: sql.Fragment<Bones>) {
+// Call this after setting a type's count, or a proportion between two. It fails with 409, and so
+// undoes the write, if a skeleton's bones of those types no longer fit together.
+pub fn recheck_types(edit tx: Tx, type_ids: [Int]) {
   ids = tx.all<Int>("""
     select distinct skeleton_id from {access.bones()}
-    where skeleton_id is not null and {changed} order by skeleton_id
+    where skeleton_id is not null and type_id in ({type_ids}) order by skeleton_id
     """)
   if ids.is_empty() { return }
 
-  known = proportions(edit tx)
-  for id in ids { _ = load_skeleton(edit tx, id, known) }
+  var known = proportions(edit tx)
+  known.retain(((kind, other), _) => type_ids.has(kind) and type_ids.has(other))
+  for id in ids {
+    rows = held_by(edit tx, id).filter(row => type_ids.has(row.bone.kind.id))
+    _ = assemble(id, rows, copy known)
+  }
 }

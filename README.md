@@ -68,20 +68,20 @@ Skeletons:
 - A broken bone is never too short, and breaking a bone never separates it from one that it belonged with.
 
 Candidates and exclusions:
-- A bone is a candidate exactly when the skeleton would accept it in some place. Any other gets at least one reason.
+- A bone is a candidate exactly when the skeleton would accept it in some place, and `has_empty_place` and `could_join` give just those places. Any other bone gets at least one reason.
 - A reason about layer, maturity or length is true of each bone that it cites, and no bone that clashes in one of those ways is left out.
 - An excluded bone gets `no_room` exactly when it has no place. That cites at least one of the skeleton's bones, and only ones of the same type.
 - Of the bones that were read, a page holds the first that are wanted, up to its limit. It has a `next` exactly when there are more.
 
 The minimum:
-- It's never too high. However the bones are shared out among skeletons, and whichever fragments are joined, it takes at least that many. It only cites recorded bones, and no two in a group could be one bone.
+- It's never too high. However the bones are shared out among skeletons, and whichever fragments are joined, it takes at least that many. It only cites recorded bones. Each group has at least one, and is of one type and layer, and no two in it could be one bone.
 - It's as high as repeated bones can show. No other groups add up to more, where a group is bones of one type and layer of which no two could be one bone, and no animal could have bones in two groups.
 - So that many animals have room for a layer's whole bones of any type, on each side and in all, and it's never 0 if there's a bone.
 
 ### Where the proofs stop
 - They begin at the values that a route has read, and end at the answer that it's given. They don't cover SQL, which rows a route picks, what it saves, or the JSON that it sends.
 - They cover the calls that return, and don't show that a call can't panic or run out of time.
-- The minimum's upper bound, and its room for whole bones, suppose that no two bones have one label. The database sees to that.
+- The minimum's upper bound, what's proved of the bones that it cites, and its room for whole bones all suppose that no two bones have one label. The database sees to that.
 - The minimum isn't proved to be enough animals for all of the bones. Where sides or maturities are unknown, it may not be.
 
 ### Checked at run time

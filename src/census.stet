@@ -24,7 +24,7 @@ pub fn minimum(evidence: [Repeat]) -> Int {
 
 // Returns the repeats that prove the most animals.
 pub fn evidence(bones: [Bone]) -> List<Repeat> {
-  claim if has_no_duplicates(bones) { is_evidence(result, bones) }
+  claim if has_no_duplicates(bones) { is_argument(result, bones) }
 
   // No other repeats of these bones prove more.
   claim tops_every_argument(total(result), bones)
@@ -58,7 +58,7 @@ pub fn evidence(bones: [Bone]) -> List<Repeat> {
 // the better way.
 fn evidence_in_layer(bones: [Bone]) -> List<Repeat> {
   proved require is_one_layer(bones)
-  claim if has_no_duplicates(bones) { is_evidence(result, bones) }
+  claim if has_no_duplicates(bones) { is_argument(result, bones) }
   claim tops_every_argument(total(result), bones)
 
   together = best_repeat(bones)
@@ -75,7 +75,7 @@ fn of_maturity(bones: [Bone], maturity: Maturity) -> List<Repeat> {
   claim result.size <= 1
   claim if has_no_duplicates(bones) {
     every repeat in result {
-      is_repeat(repeat, bones) and every bone in repeat.bones { bone.maturity == maturity }
+      is_citable(repeat, bones) and every bone in repeat.bones { bone.maturity == maturity }
     }
   }
 
@@ -89,7 +89,7 @@ fn best_repeat(bones: [Bone]) -> List<Repeat> {
   proved require is_one_layer(bones)
   claim result.size <= 1
   claim if has_no_duplicates(bones) {
-    every repeat in result { is_repeat(repeat, bones) }
+    every repeat in result { is_citable(repeat, bones) }
   }
 
   claim tops_every_repeat(total(result), bones)
@@ -106,7 +106,7 @@ fn best_repeat(bones: [Bone]) -> List<Repeat> {
     sides = kind.known_sides()
     for at, side in sides {
       invariant if has_no_duplicates(bones) {
-        every repeat in best { is_repeat(repeat, bones) }
+        every repeat in best { is_citable(repeat, bones) }
       }
 
       invariant total(best) >= before

@@ -20,6 +20,11 @@ pub fn explain(proportions: Proportions, bone: Bone, objections: [Objection]) ->
     }
   }
 
+  // No reason is made up, or cites a bone that its objection doesn't.
+  claim every reason in result {
+    any objection in objections { is_reason_for(reason, objection) }
+  }
+
   var reasons = List<Reason>()
   for objection in objections {
     // Each type has its own proportion, so lengths are explained a type at a time.
@@ -34,6 +39,14 @@ pub fn explain(proportions: Proportions, bone: Bone, objections: [Objection]) ->
   }
 
   reasons
+}
+
+spec fn is_reason_for(reason: Reason, objection: Objection) -> Bool {
+  reason.code == code_of(objection.cause)
+    and not reason.bones.is_empty()
+    and every label in reason.bones {
+      any other in objection.others { other.label == label }
+    }
 }
 
 fn code_of(cause: Cause) -> Text {

@@ -38,6 +38,13 @@ fn list_candidates(_: Member, request: http.Request, id: Int, search: Search) ->
 }
 
 fn candidate(built: Skeleton, bone: Bone) -> Candidate {
+  claim result.has_empty_place == built.has_place(bone, :empty)
+  claim every label: Label {
+    result.could_join.has(label) == any at in 0..built.elements.size {
+      built.has_place(bone, :joining(at)) and built.elements[at].pieces[0].label == label
+    }
+  }
+
   places = verdicts.places(built, bone)
   could_join = places.filter_map(place => match place {
     :empty => none

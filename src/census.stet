@@ -120,7 +120,9 @@ fn best_repeat(bones: [Bone]) -> List<Repeat> {
       }
 
       on_side = of_kind.filter(bone => bone.side == side)
-      keep_better(edit best, Repeat { kind, side, bones: separate_bones(on_side) })
+      repeat = Repeat { kind, side, bones: separate_bones(on_side) }
+      prove if has_no_duplicates(bones) { repeat.bones.is_empty() or is_citable(repeat, bones) }
+      keep_better(edit best, repeat)
     }
 
     // Bones of unknown side only count when both sides are taken together.
@@ -131,7 +133,7 @@ fn best_repeat(bones: [Bone]) -> List<Repeat> {
 }
 
 fn keep_better(edit best: List<Repeat>, take repeat: Repeat) {
-  claim best == old best or best == [old repeat]
+  claim best == old best or (best == [old repeat] and not (old repeat).bones.is_empty())
   claim total(best) == max(total(old best), (old repeat).animals())
 
   if repeat.animals() > minimum(best) { best = [repeat] }

@@ -18,7 +18,6 @@ proof fn first_is_in_or_out(fragments: [Bone], others: [Bone], beside: Int, with
   } by {
     rest = rival.filter(bone => not are_twins(first, bone))
     filter_stays_separate(rival, bone => not are_twins(first, bone))
-    prove every bone in rest { has_twin(fragments[1..], bone) }
 
     // A rival has one twin of `first` at most, and then the rest of it can stand beside `first`.
     prove if any bone in rival { are_twins(first, bone) } {

@@ -83,6 +83,7 @@ pub Migrations is db.Schema {
           = (bone.side <> 'midline')
         """,
     ).ignorable(),
+    // A later step replaces this rule.
     db_rules.always(
       "skeleton_has_room",
       "skeleton",
@@ -119,9 +120,7 @@ pub Migrations is db.Schema {
           from bone where bone.skeleton_id = skeleton.id)
         """,
     ).ignorable(),
-    // If any two bones are out of proportion, so are the longest of one type and the shortest whole
-    // one of the other. A write to `proportion` checks each skeleton once. Joining it straight to
-    // `bone` would check fewer, but again for each proportion that a deleted type takes with it.
+    // Later steps replace this rule.
     db_rules.always(
       "skeleton_is_in_proportion",
       "skeleton",
@@ -200,6 +199,8 @@ const bone_is_in_proportion: Literal = """
           where proportion.type_id = other.type_id and proportion.other_id = new.type_id)))
   """
 
+// If any two bones are out of proportion, so are the longest of one type and the shortest whole one
+// of the other.
 const proportion_is_met: Literal = """
   not exists (
     select 1 from bone

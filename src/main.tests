@@ -112,9 +112,9 @@ test "an account's newest token signs in, and no earlier one does" {
 
       newest[id] = token
       issued.push(token)
-      for each in issued {
-        expect with_token("holder", each).get("/bone-types").status()
-          == if newest.values().has(each) { 200 } else { 401 }
+      for tried in issued {
+        expect with_token("holder", tried).get("/bone-types").status()
+          == if newest.values().has(tried) { 200 } else { 401 }
       }
     }
   })

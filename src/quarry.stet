@@ -72,8 +72,8 @@ pub fn add_or_refuse(edit built: Skeleton, id: Int, bone: Bone, place: Place) {
 // if the bone no longer fits. That bone is added last, so that the reasons are about it.
 pub fn recheck_bone(edit tx: Tx, id: Int, label: Str) {
   var rows = held_by(edit tx, id)
-  element =
-    (rows.first_where(row => row.bone.label == label) else panic("it holds the bone")).element
+  at = rows.find_where(row => row.bone.label == label) else panic("the skeleton holds the bone")
+  element = rows[at].element
   rows.sort_by(row => (row.element == element, row.bone.label == label))
   _ = assemble(id, rows, proportions(edit tx))
 }

@@ -92,6 +92,6 @@ The minimum:
 ### Only tested
 - That the routes read, save and reply as they should, and accept what's valid. Drawn sequences of writes go to the server and to a plain model, and the replies, bones, gaps, candidates and exclusions have to agree, page by page. For the minimum, that test only shows that the route gives the proved function's answer for all of the bones.
 - That the minimum is enough animals when every side and maturity is known. It's compared with a brute-force search.
-- The wording of reasons and of evidence, and just which bones a `no_room` or a `not_one_bone` cites.
-- Who may use each route, that a retry isn't done twice, and that simultaneous requests can't break a skeleton.
-- The quotas. test/full_quarry.py, which needs Python and psql, runs the built server with every quota full. It loads its sample rows with the database's rules turned off.
+- The codes and wording of reasons, how a group is written as evidence, which bone a refusal is about, and just which bones a `no_room` or a `not_one_bone` cites.
+- Who may use each route, that only an account's newest token works, that a retry isn't done twice, and that simultaneous requests can't break a skeleton.
+- The quotas. test/full_quarry.py, which needs Python and psql, runs the built server with every quota full, and times its writes with skeletons of six shapes. It loads its sample rows with the database's rules turned off.

@@ -1,13 +1,7 @@
 # Notes
 
 ## Open questions about the spec
-- **Does the minimum have to be the true least number?** Taken as no: it's the most that groups of repeated bones prove, which can be lower where sides or maturities are unknown. Say that a layer has two adult femora of unknown side, two left femora of unknown maturity and a juvenile humerus, all whole. That counts as 2 animals, but takes 3. The alternative is to search for the least herd, which no list of repeated bones would then prove.
-- **Can one animal lie in two rock layers, or have bones of two maturities?** Taken as no. If a carcass can straddle two beds, record them as one layer, or the minimum will be too high.
-- **Should proportions raise the minimum?** Taken as no. The spec has repeated bones prove it, and a proportion is only plausible. So a small left femur and a huge right one can't share a skeleton, but count as one animal.
-- **When could fragments be one bone?** The spec doesn't record which part of a bone survives. So any broken bones of one type and layer could be, unless their sides or maturities are known to differ. Their lengths aren't added up, since a bone can split lengthwise. A whole bone has no missing piece, so a fragment beside it is a second bone.
-- **Is "compatible" more than pair by pair?** Taken as no. Proportions aren't chained through a third type, and a broken bone is compared with each other bone separately, without settling on one full length for it. So a femur fragment fits a skeleton whose humerus needs a femur of at most 1,143 mm, and whose tibia needs one of at least 2,000 mm. The alternative is to refuse it, or to refuse that tibia beside that humerus. For now the lead can do the second by giving those two a proportion.
-- **What if a new proportion, or a correction, contradicts a skeleton?** It's refused, and the reply names the bones. Nothing is taken out of a skeleton silently.
-- **How does someone leave the team?** A lead asks for a new token for their account, and throws it away. Accounts can't be listed, demoted or deleted, so nobody can see which ones a departed lead added. The alternative is routes for those.
+None.
 
 ## Rules that must always hold
 1. A skeleton never holds more of a bone than one animal has.
@@ -17,9 +11,18 @@
 5. Every loose bone is either a candidate, or excluded with a reason.
 6. No bone is recorded twice under one label, or is in two skeletons.
 7. Only the dig's team sees or changes anything, and only a lead changes bone types, proportions and accounts. Only an account's newest token works.
+8. Everyone who can sign in is in the list of accounts, with the role that they really have.
+9. A closed account never gets in again, even if it's closed while a token is being issued for it.
+10. Whatever a message says about a bone or a type is true.
 
 ## Other rules
+- One animal has one layer and one maturity. If a carcass straddles two beds, record them as one layer, or the minimum will be too high.
 - An unknown side or maturity may be any.
+- Any broken bones of one type and layer could be one bone, unless their sides or maturities are known to differ. Their lengths aren't added up, since a bone can split lengthwise. A whole bone has no missing piece, so a fragment beside it is a second bone.
+- Being compatible is a matter of two bones at a time. Proportions aren't chained through a third type, and a fragment gets no further rule. So a femur fragment fits a skeleton whose humerus needs a femur of at most 1,143 mm, and whose tibia needs one of at least 2,000 mm. It's the humerus and the tibia that disagree, and refusing the fragment would blame the wrong bone.
+- A change that contradicts a skeleton is refused, and nothing is taken out of a skeleton silently. The reasons describe the bones, counts and proportions as that change would have left them.
+- The minimum is what repeated bones prove, and can be below the true least number. Two adult femora of unknown side, two left femora of unknown maturity and a juvenile humerus, all whole and from one layer, count as 2 animals, but take 3.
+- Proportions don't raise the minimum. A small left femur and a huge right one can't share a skeleton, but count as one animal.
 - The minimum counts every bone, in a skeleton or not, and doesn't depend on the skeletons. Of fragments that could be one bone, it cites one.
 - Each fragment takes a place of its own in a skeleton, unless it's assigned as joining another.
 - Candidates are each compared with the skeleton, and not with one another.
@@ -29,4 +32,6 @@
 - A label is 1 to 40 capital letters, digits or hyphens, and can't be changed. A type's name is 1 to 60 lower-case letters, digits or hyphens. A skeleton's name is any 1 to 100 characters, and is unique as it's spelled.
 - Every field of a bone is required. A length is 1 to 20,000 whole millimeters, a layer is a number from 0 to 999, and a type's count is 1 to 200.
 - Anyone on the team may correct any bone, and change or delete any skeleton. Deleting a bone takes it out of its skeleton.
+- Account 1 is always an open lead. Any other lead may demote or close themselves.
+- Closing or demoting a lead leaves the accounts that they added, and the tokens that they issued, as they are. The list shows which those are, unless they're from before it kept track.
 - The quotas are 50,000 bones, 500 types, 5,000 proportions, 1,000 skeletons and 1,000 pieces in a skeleton. A write past one gets a 409 with the code `full`.

@@ -51,7 +51,7 @@ Each takes a bearer token, apart from `GET /healthz`. The whole team shares the 
 | `DELETE /skeletons/:id/bones/:label` | Makes a bone loose again |
 | `GET /skeletons/:id/candidates` | The loose bones that fit. Each says whether it `has_empty_place`, and which fragments it `could_join`. Takes `type` |
 | `GET /skeletons/:id/exclusions` | The other loose bones, each with all of its `reasons`. Takes `type` |
-| `GET /minimum` | The least number of `animals`, and the `evidence`: groups of repeated bones, whose own numbers add up to it |
+| `GET /minimum` | A lower bound on the number of `animals`, and the `evidence`: groups of repeated bones, whose own numbers add up to it |
 
 A reason has a `message`, the `bones` that stand in the way, and a `code`: `no_room`, `other_layer`, `other_maturity`, `too_long`, `too_short`, or for a join `not_one_bone`. A write that would break a skeleton gets a 409 with the code `does_not_fit`, the `skeleton`, a `bone` and its `reasons`. That's the bone that was being assigned or corrected. For a count or a proportion, it's the first that wouldn't fit, in the first skeleton that has one.
 

@@ -38,6 +38,7 @@ Each takes a bearer token, apart from `GET /healthz`. The whole team shares the 
 
 | Route | What it does |
 |-|-|
+| `GET /accounts` ★ | Lists every account by `id`, with its `name`, `role` and `has_token`. `added_by` is the id of the lead who added it, and `token_by` that of the lead who issued its working token. Either is left out if there's none, or it's from before they were recorded |
 | `POST /accounts` ★ | Adds `{name, role}`, where the role is `excavator` or `lead` |
 | `POST /accounts/:id/token` ★ | Returns a new token for the account, and ends its last one. Account 1 gets a 409, since its token is changed by setting `ADMIN_TOKEN` |
 | `GET /bone-types`, `PUT` ★ or `DELETE` ★ `/bone-types/:name` | `{is_paired, count}` says that one animal has `count` of these, on each side if they're paired |
@@ -55,7 +56,7 @@ Each takes a bearer token, apart from `GET /healthz`. The whole team shares the 
 
 A reason has a `message`, the `bones` that stand in the way, and a `code`: `no_room`, `other_layer`, `other_maturity`, `too_long`, `too_short`, or for a join `not_one_bone`. A write that would break a skeleton gets a 409 with the code `does_not_fit`, the `skeleton`, a `bone` and its `reasons`. That's the bone that was being assigned or corrected. For a count or a proportion, it's the first that wouldn't fit, in the first skeleton that has one.
 
-Lists of bones, skeletons, candidates and exclusions come in pages. They take `limit`, and if a reply has `next`, pass that as `after`. A write that's sent again with the same `Idempotency-Key` header isn't done twice. A request for a token is the exception, and always gets a new one.
+Lists of accounts, bones, skeletons, candidates and exclusions come in pages. They take `limit`, and if a reply has `next`, pass that as `after`. A write that's sent again with the same `Idempotency-Key` header isn't done twice. A request for a token is the exception, and always gets a new one.
 
 ## What's proved, and what's tested
 ### Proved

@@ -40,6 +40,10 @@ pub fn sign_in(request: http.SignInRequest, admin_token: keys.Key) -> auth.SignI
   })
 }
 
+pub fn account_id(lead: Lead) -> Int {
+  lead.id.to_int() else panic("sign_in gives an account's id")
+}
+
 // ## Tables
 
 pub type Accounts {}

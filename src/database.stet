@@ -178,6 +178,17 @@ pub Migrations is db.Schema {
     db_rules.on_insert("new_proportion_is_met", "proportion", proportion_is_met).ignorable(),
     db_rules.on_update("changed_proportion_is_met", "proportion", proportion_is_met).ignorable(),
     db_rules.drop("skeleton_is_in_proportion").ignorable(),
+    // These are accounts' ids. No account is ever deleted, so they need no foreign key.
+    // An older build would replace a token and leave `token_by` as it was, so it mustn't start.
+    db.step(
+      "record_who_gave_access",
+      """
+        alter table account
+          add added_by bigint,
+          add token_by bigint,
+          add constraint only_a_token_has_an_issuer check (token_by is null or token_hash is not null)
+        """,
+    ).block_rollback(),
   ]
 }
 

@@ -27,10 +27,16 @@ fn lead() -> TestClient { with_token("admin", admin_token) }
 
 fn add_excavator(name: Str) -> TestClient { add_account(name, "excavator") }
 
-fn add_account(name: Str, role: Str) -> TestClient {
-  body = json.object().text("name", name).text("role", role).finish()
-  id = lead().post("/accounts", body).int_at("id")
-  with_token(name, lead().post("/accounts/{id}/token", "").text_at("token"))
+fn add_account(name: Str, role: Str, by: TestClient = lead()) -> TestClient {
+  issue_token(by, add_without_token(by, name, role), name)
+}
+
+fn add_without_token(by: TestClient, name: Str, role: Str) -> Int {
+  by.post("/accounts", json.object().text("name", name).text("role", role).finish()).int_at("id")
+}
+
+fn issue_token(by: TestClient, id: Int, name: Str) -> TestClient {
+  with_token(name, by.post("/accounts/{id}/token", "").text_at("token"))
 }
 
 fn set_type(name: Str, is_paired: Bool, count: Int) -> Reply {
@@ -133,6 +139,54 @@ test "only a lead says how many of each bone an animal has" {
       == `[{"name":"cervical","is_paired":false,"count":13}]`
     expect lead().delete("/bone-types/cervical").status() == 204
     expect lead().delete("/bone-types/cervical").status() == 404
+  })
+}
+
+// ## Who has access
+
+// Starts the server with the leads Ana (2) and Bo (3), whom it gives the scene, and the excavator
+// Cy (4), who has no token. Ana added the other two.
+fn with_team(scene: fn(TestClient, TestClient)) {
+  with_server(() => {
+    ana = add_account("Ana", "lead")
+    bo = add_account("Bo", "lead", by: ana)
+    expect add_without_token(ana, "Cy", "excavator") == 4
+    scene(ana, bo)
+  })
+}
+
+fn listed(id: Int) -> Text { lead().get("/accounts").json_at("items.{id - 1}") }
+
+test "the list shows each account, who added it and who issued its token" {
+  with_team((_, bo) => {
+    accounts = [
+      `{"id":1,"name":"admin","role":"lead","has_token":true}`,
+      `{"id":2,"name":"Ana","role":"lead","has_token":true,"added_by":1,"token_by":1}`,
+      `{"id":3,"name":"Bo","role":"lead","has_token":true,"added_by":2,"token_by":2}`,
+      `{"id":4,"name":"Cy","role":"excavator","has_token":false,"added_by":2}`,
+    ]
+    expect bo.get("/accounts").body == "\{\"items\":[{accounts.join(",")}]}"
+
+    first = bo.get("/accounts?limit=3")
+    expect first.json_at("items") == "[{accounts[..3].join(",")}]"
+    expect bo.get("/accounts?limit=3&after={first.text_at("next")}").body
+      == "\{\"items\":[{accounts[3]}]}"
+
+    expect issue_token(lead(), 4, "Cy").get("/accounts").status() == 403
+    expect listed(4).ends_with(`"has_token":true,"added_by":2,"token_by":1}`)
+  })
+}
+
+test "an older build's accounts are listed, and their tokens work" {
+  rows: Sql = """
+    insert into account (name, role, token_hash)
+    values ('Ana', 'lead', sha256('a token from an older build')), ('Cy', 'excavator', null)
+    """
+  test_db.run(main, database.Migrations.steps[..20], inserts: [rows], () => {
+    expect listed(2) == `{"id":2,"name":"Ana","role":"lead","has_token":true}`
+    expect listed(3) == `{"id":3,"name":"Cy","role":"excavator","has_token":false}`
+    _ = issue_token(with_token("Ana", "a token from an older build"), 3, "Cy")
+    expect listed(3).ends_with(`"has_token":true,"token_by":2}`)
   })
 }
 

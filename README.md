@@ -38,9 +38,10 @@ Each takes a bearer token, apart from `GET /healthz`. The whole team shares the 
 
 | Route | What it does |
 |-|-|
-| `GET /accounts` ★ | Lists every account by `id`, with its `name`, `role` and `has_token`. `added_by` is the id of the lead who added it, and `token_by` that of the lead who issued its working token. Either is left out if there's none, or it's from before they were recorded |
+| `GET /accounts` ★ | Lists every account by `id`, with its `name`, `role`, `is_closed` and `has_token`. `added_by` is the id of the lead who added it, and `token_by` that of the lead who issued its working token. Either is left out if there's none, or it's from before they were recorded |
 | `POST /accounts` ★ | Adds `{name, role}`, where the role is `excavator` or `lead` |
-| `POST /accounts/:id/token` ★ | Returns a new token for the account, and ends its last one. Account 1 gets a 409, since its token is changed by setting `ADMIN_TOKEN` |
+| `DELETE /accounts/:id` ★ | Closes the account for good, and ends its token. It stays in the list, and nothing else changes. Account 1 gets a 409, `first_lead` |
+| `POST /accounts/:id/token` ★ | Returns a new token for the account, and ends its last one. A closed account gets a 409, `account_closed`. Account 1 gets a 409, since its token is changed by setting `ADMIN_TOKEN` |
 | `GET /bone-types`, `PUT` ★ or `DELETE` ★ `/bone-types/:name` | `{is_paired, count}` says that one animal has `count` of these, on each side if they're paired |
 | `GET /proportions`, `PUT` ★ or `DELETE` ★ `/proportions/:type/:to` | `{min, max}` bounds the length of a `type` over that of a `to`, to three places. `femur/femur` says how alike the two femora are |
 | `POST /bones` | Records a bone, as above. Its side is `left`, `right` or `unknown`, or `midline` if its type is unpaired. Its maturity is `juvenile`, `subadult`, `adult` or `unknown` |

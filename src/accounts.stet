@@ -1,4 +1,4 @@
-// A lead lists and adds accounts, and hands out their tokens.
+// A lead lists, adds and closes accounts, and hands out their tokens.
 import error
 import json { Json }
 import sql { Row }
@@ -13,6 +13,7 @@ import ./access { Lead, Role }
 pub fn add_routes(edit router: http.Router<Text>) {
   router.read("GET /accounts", list_accounts)
   router.change("POST /accounts", add_account)
+  router.change("DELETE /accounts/:id", close_account)
 
   // A token is never stored, so a retry can't be sent the same one. It gets a new one.
   router.change("POST /accounts/:id/token", replace_token, key: :ignored)
@@ -23,6 +24,7 @@ data AccountView is Json, Row {
   id: Int,
   name: Text,
   role: Role,
+  is_closed: Bool,
   has_token: Bool,
   added_by: Int?,
   token_by: Int?,
@@ -30,7 +32,7 @@ data AccountView is Json, Row {
 
 fn list_accounts(lead: Lead, paging: owned.Wanted<200>) -> Page<AccountView> {
   rows: sql.Rows<AccountView> = """
-    select id, name, role, added_by, token_by,
+    select id, name, role, is_closed, added_by, token_by,
       id = {access.admin_id} or token_hash is not null as has_token
     from {access.accounts_for_lead(lead)}
     """
@@ -49,7 +51,16 @@ fn add_account(lead: Lead, edit tx: Tx, new: NewAccount) -> Created<Added> {
     """)))
 }
 
-// The account's last token stops working. `must_change` fails with 404 if no row matches.
+// It stays in the list. `must_change` fails with 404 if no row matches.
+fn close_account(lead: Lead, edit tx: Tx, id: Int) {
+  require_not_admin(id)
+  tx.must_change("""
+    update {access.accounts_for_lead(lead)}
+    set is_closed = true, token_hash = null, token_by = null where id = {id}
+    """)
+}
+
+// The account's last token stops working.
 fn replace_token(lead: Lead, edit tx: Tx, id: Int) -> http.Response {
   if id == access.admin_id {
     fail error.conflict(
@@ -58,10 +69,26 @@ fn replace_token(lead: Lead, edit tx: Tx, id: Int) -> http.Response {
     )
   }
 
+  require_open(lead, edit tx, id)
   token = auth.new_token()
   tx.must_change("""
     update {access.accounts_for_lead(lead)}
     set token_hash = {token.hash}, token_by = {access.account_id(lead)} where id = {id}
     """)
   http.json_with_token(201, "token", token)
+}
+
+// Whatever the other leads do, whoever has ADMIN_TOKEN can put it right.
+fn require_not_admin(id: Int) {
+  if id == access.admin_id {
+    fail error.conflict("the first lead can't be changed or closed", code: "first_lead")
+  }
+}
+
+// Fails with 404 if there's no such account, and with 409 if it's closed.
+fn require_open(lead: Lead, edit tx: Tx, id: Int) {
+  is_closed = tx.one<Bool>("select is_closed from {access.accounts_for_lead(lead)} where id = {id}")
+  if error.found(is_closed) {
+    fail error.conflict("that account is closed", code: "account_closed")
+  }
 }

@@ -189,6 +189,17 @@ pub Migrations is db.Schema {
           add constraint only_a_token_has_an_issuer check (token_by is null or token_hash is not null)
         """,
     ).block_rollback(),
+    // A closed account has no token to sign in with, and can't be opened again.
+    db.step(
+      "close_accounts",
+      """
+        alter table account
+          add is_closed boolean not null default false,
+          add constraint closed_account_has_no_token check (not is_closed or token_hash is null),
+          add constraint admin_is_an_open_lead check (id <> 1 or (role = 'lead' and not is_closed))
+        """,
+    ),
+    db_rules.on_update("closing_is_for_good", "account", "new.is_closed or not old.is_closed"),
   ]
 }
 

@@ -160,10 +160,10 @@ fn listed(id: Int) -> Text { lead().get("/accounts").json_at("items.{id - 1}") }
 test "the list shows each account, who added it and who issued its token" {
   with_team((_, bo) => {
     accounts = [
-      `{"id":1,"name":"admin","role":"lead","has_token":true}`,
-      `{"id":2,"name":"Ana","role":"lead","has_token":true,"added_by":1,"token_by":1}`,
-      `{"id":3,"name":"Bo","role":"lead","has_token":true,"added_by":2,"token_by":2}`,
-      `{"id":4,"name":"Cy","role":"excavator","has_token":false,"added_by":2}`,
+      `{"id":1,"name":"admin","role":"lead","is_closed":false,"has_token":true}`,
+      `{"id":2,"name":"Ana","role":"lead","is_closed":false,"has_token":true,"added_by":1,"token_by":1}`,
+      `{"id":3,"name":"Bo","role":"lead","is_closed":false,"has_token":true,"added_by":2,"token_by":2}`,
+      `{"id":4,"name":"Cy","role":"excavator","is_closed":false,"has_token":false,"added_by":2}`,
     ]
     expect bo.get("/accounts").body == "\{\"items\":[{accounts.join(",")}]}"
 
@@ -183,10 +183,70 @@ test "an older build's accounts are listed, and their tokens work" {
     values ('Ana', 'lead', sha256('a token from an older build')), ('Cy', 'excavator', null)
     """
   test_db.run(main, database.Migrations.steps[..20], inserts: [rows], () => {
-    expect listed(2) == `{"id":2,"name":"Ana","role":"lead","has_token":true}`
-    expect listed(3) == `{"id":3,"name":"Cy","role":"excavator","has_token":false}`
+    expect listed(2) == `{"id":2,"name":"Ana","role":"lead","is_closed":false,"has_token":true}`
+    expect listed(3)
+      == `{"id":3,"name":"Cy","role":"excavator","is_closed":false,"has_token":false}`
     _ = issue_token(with_token("Ana", "a token from an older build"), 3, "Cy")
     expect listed(3).ends_with(`"has_token":true,"token_by":2}`)
+  })
+}
+
+fn is_conflict(reply: Reply, code: Str) -> Bool {
+  reply.status() == 409 and reply.text_at("code") == code
+}
+
+test "closing an account ends its token for good, and leaves what it did" {
+  with_team((ana, bo) => {
+    expect set_type("femur", true, 1).status() == 204
+    femur = bone_json("F1", "femur", "left", 1800)
+    record(ana, [femur])
+    skeleton = propose(ana, "A", ["F1"])
+    others = [1, 3, 4].map(listed)
+
+    for _ in 0..2 { expect lead().delete("/accounts/2").status() == 204 }
+    expect is_conflict(lead().post("/accounts/2/token", ""), "account_closed")
+    expect ana.get("/bones").status() == 401
+    expect listed(2)
+      == `{"id":2,"name":"Ana","role":"lead","is_closed":true,"has_token":false,"added_by":1}`
+    expect bo.get(skeleton).json_at("elements.0.pieces.0") == femur
+    expect [1, 3, 4].map(listed) == others
+  })
+}
+
+test "a lead may close their own account" {
+  with_team((_, _) => {
+    bo = issue_token(lead(), 3, "Bo")
+    expect listed(3).ends_with(`"added_by":2,"token_by":1}`)
+    expect bo.delete("/accounts/3").status() == 204
+    expect bo.get("/bones").status() == 401
+  })
+}
+
+test "nobody closes the first lead, or an account that isn't there" {
+  with_team((ana, _) => {
+    for caller in [lead(), ana] {
+      expect is_conflict(caller.delete("/accounts/1"), "first_lead")
+      expect caller.delete("/accounts/99").status() == 404
+      expect caller.post("/accounts/99/token", "").status() == 404
+    }
+  })
+}
+
+test "a token that's issued while its account is closed never works" {
+  with_team((ana, bo) => {
+    replies = simulate(only: [], () => {
+      tasks.map_index(2, i => {
+        if i == 0 { ana.post("/accounts/3/token", "") } else { lead().delete("/accounts/3") }
+      })
+    })
+
+    expect replies[1].status() == 204
+    if not is_conflict(replies[0], "account_closed") {
+      expect with_token("Bo", replies[0].text_at("token")).get("/bones").status() == 401
+    }
+
+    expect bo.get("/bones").status() == 401
+    expect listed(3).ends_with(`"is_closed":true,"has_token":false,"added_by":2}`)
   })
 }
 
@@ -606,7 +666,7 @@ fn with_tight_skeleton(scene: fn()) {
 fn expect_broken(rule: Str, write: sql.Statement) {
   with db.Pool = db.new_pool(), db.Db = test_db.of_scene() {
     db.transaction(tx => tx.execute(write)) catch e {
-      expect "{e}".contains(rule)
+      expect "{e.detail()}".contains(rule)
       return
     }
   }
@@ -669,6 +729,20 @@ test "the database refuses a side that doesn't suit a bone's type" {
       "side_suits_type",
       "update bone_type set is_paired = true where name = 'cervical'",
     )
+  })
+}
+
+test "the database refuses to let a closed account back in, or to unseat the first lead" {
+  with_team((_, _) => {
+    expect lead().delete("/accounts/2").status() == 204
+    expect_broken("closing_is_for_good", "update account set is_closed = false where id = 2")
+
+    rule = "closed_account_has_no_token"
+    expect_broken(rule, "update account set token_hash = 'new' where id = 2")
+    expect_broken(rule, "update account set is_closed = true where id = 3")
+    expect_broken("only_a_token_has_an_issuer", "update account set token_hash = null where id = 3")
+    expect_broken("admin_is_an_open_lead", "update account set is_closed = true where id = 1")
+    expect_broken("admin_is_an_open_lead", "update account set role = 'excavator' where id = 1")
   })
 }
 

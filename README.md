@@ -40,6 +40,7 @@ Each takes a bearer token, apart from `GET /healthz`. The whole team shares the 
 |-|-|
 | `GET /accounts` ★ | Lists every account by `id`, with its `name`, `role`, `is_closed` and `has_token`. `added_by` is the id of the lead who added it, and `token_by` that of the lead who issued its working token. Either is left out if there's none, or it's from before they were recorded |
 | `POST /accounts` ★ | Adds `{name, role}`, where the role is `excavator` or `lead` |
+| `PATCH /accounts/:id` ★ | Sets its `{role}`, and it keeps its token. A closed account gets a 409, `account_closed`, and account 1 gets `first_lead` |
 | `DELETE /accounts/:id` ★ | Closes the account for good, and ends its token. It stays in the list, and nothing else changes. Account 1 gets a 409, `first_lead` |
 | `POST /accounts/:id/token` ★ | Returns a new token for the account, and ends its last one. A closed account gets a 409, `account_closed`. Account 1 gets a 409, since its token is changed by setting `ADMIN_TOKEN` |
 | `GET /bone-types`, `PUT` ★ or `DELETE` ★ `/bone-types/:name` | `{is_paired, count}` says that one animal has `count` of these, on each side if they're paired |

@@ -1,4 +1,4 @@
-// A lead lists, adds and closes accounts, and hands out their tokens.
+// A lead lists, adds and closes accounts, sets their roles, and hands out their tokens.
 import error
 import json { Json }
 import sql { Row }
@@ -13,6 +13,7 @@ import ./access { Lead, Role }
 pub fn add_routes(edit router: http.Router<Text>) {
   router.read("GET /accounts", list_accounts)
   router.change("POST /accounts", add_account)
+  router.change("PATCH /accounts/:id", change_role)
   router.change("DELETE /accounts/:id", close_account)
 
   // A token is never stored, so a retry can't be sent the same one. It gets a new one.
@@ -49,6 +50,14 @@ fn add_account(lead: Lead, edit tx: Tx, new: NewAccount) -> Created<Added> {
     insert into {access.accounts_for_lead(lead)} (name, role, added_by)
     values ({new.name}, {new.role}, {access.account_id(lead)}) returning *
     """)))
+}
+
+data NewRole is Json { role: Role }
+
+fn change_role(lead: Lead, edit tx: Tx, id: Int, new: NewRole) {
+  require_not_admin(id)
+  require_open(lead, edit tx, id)
+  tx.execute("update {access.accounts_for_lead(lead)} set role = {new.role} where id = {id}")
 }
 
 // It stays in the list. `must_change` fails with 404 if no row matches.

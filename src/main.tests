@@ -191,6 +191,10 @@ test "an older build's accounts are listed, and their tokens work" {
   })
 }
 
+fn set_role(by: TestClient, id: Int, role: Str) -> Reply {
+  by.patch("/accounts/{id}", json.object().text("role", role).finish())
+}
+
 fn is_conflict(reply: Reply, code: Str) -> Bool {
   reply.status() == 409 and reply.text_at("code") == code
 }
@@ -205,11 +209,36 @@ test "closing an account ends its token for good, and leaves what it did" {
 
     for _ in 0..2 { expect lead().delete("/accounts/2").status() == 204 }
     expect is_conflict(lead().post("/accounts/2/token", ""), "account_closed")
+    expect is_conflict(set_role(lead(), 2, "excavator"), "account_closed")
     expect ana.get("/bones").status() == 401
     expect listed(2)
       == `{"id":2,"name":"Ana","role":"lead","is_closed":true,"has_token":false,"added_by":1}`
     expect bo.get(skeleton).json_at("elements.0.pieces.0") == femur
     expect [1, 3, 4].map(listed) == others
+  })
+}
+
+test "an account keeps its token, with its new role's rights" {
+  with_team((_, bo) => {
+    before = listed(3)
+    expect set_role(bo, 3, "excavator").status() == 204
+    expect listed(3) == before.replace("lead", "excavator")
+    expect bo.get("/bones").status() == 200
+    for reply in [bo.get("/accounts"), bo.delete("/accounts/4"), set_role(bo, 3, "lead")] {
+      expect reply.status() == 403
+    }
+
+    expect set_role(lead(), 3, "lead").status() == 204
+    expect bo.get("/accounts").status() == 200
+  })
+}
+
+test "a change of role needs a role" {
+  with_team((_, _) => {
+    for body in [`{"role":"boss"}`, `{"role":null}`, `{}`] {
+      refusal = lead().patch("/accounts/4", body)
+      expect refusal.status() == 400 and refusal.text_at("field") == "role"
+    }
   })
 }
 
@@ -222,12 +251,16 @@ test "a lead may close their own account" {
   })
 }
 
-test "nobody closes the first lead, or an account that isn't there" {
+test "nobody changes or closes the first lead, or an account that isn't there" {
   with_team((ana, _) => {
     for caller in [lead(), ana] {
       expect is_conflict(caller.delete("/accounts/1"), "first_lead")
       expect caller.delete("/accounts/99").status() == 404
       expect caller.post("/accounts/99/token", "").status() == 404
+      for role in ["lead", "excavator"] {
+        expect is_conflict(set_role(caller, 1, role), "first_lead")
+        expect set_role(caller, 99, role).status() == 404
+      }
     }
   })
 }

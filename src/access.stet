@@ -1,18 +1,48 @@
 // Who is calling, and which rows they may reach. The whole team shares one quarry, so anyone who is
 // signed in reads all of it. A table that only a lead may change takes a Lead to get for writing.
 
+import error
 import json { Json }
 import keys
 import sql { Row }
 import server/auth
+import server/db { Tx }
 import server/http { SignedIn, Staff }
 import server/row_ids
 import server/tables
+import server/verbs
 
 // ## Callers
 
+// This is for routes that only read. Any that writes takes a Writer or a Lead.
 pub type Member = SignedIn<Text>
-pub type Lead = Staff<Text>
+
+// An account can be closed or demoted between signing in and the request's transaction, so these
+// two read it again there. Otherwise a lead could undo a demotion, by keeping a request on its way.
+pub check Writer {}
+pub check Lead { staff: Staff<Text> }
+
+pub Writer is verbs.Caller<Text> {
+  checks = ["open"]
+  fn admit(take by: SignedIn<Text>, _given: (), edit tx: Tx) -> Writer {
+    _ = current_role(by, edit tx)
+    Writer {}
+  }
+}
+
+pub Lead is verbs.Caller<Text> {
+  checks = ["open", "lead"]
+  fn admit(take by: Staff<Text>, _given: (), edit tx: Tx) -> Lead {
+    if current_role(http.caller_of_staff(by), edit tx) is not :lead { fail error.forbidden() }
+    Lead { staff: by }
+  }
+}
+
+// Fails with 401 if the account has been closed.
+fn current_role(caller: SignedIn<Text>, edit tx: Tx) -> Role {
+  tx.one<Role>("select role from {Accounts.readable(caller.owner())} where not is_closed")
+    else fail error.new(401, "your account is closed")
+}
 
 // In order of rank, since the library knows a role by its number.
 pub type Role = excavator | lead
@@ -41,7 +71,7 @@ pub fn sign_in(request: http.SignInRequest, admin_token: keys.Key) -> auth.SignI
 }
 
 pub fn account_id(lead: Lead) -> Int {
-  lead.id.to_int() else panic("sign_in gives an account's id")
+  lead.staff.id.to_int() else panic("sign_in gives an account's id")
 }
 
 // ## Tables
@@ -54,7 +84,7 @@ Accounts is tables.OfMember {
 }
 
 pub fn accounts_for_lead(lead: Lead) -> sql.Writable<Accounts, sql.Everyone> {
-  Accounts.whole().for_staff(lead)
+  Accounts.whole().for_staff(lead.staff)
 }
 
 pub type BoneTypes {}

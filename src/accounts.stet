@@ -11,7 +11,7 @@ import server/verbs { Verbs }
 import ./access { Lead, Role }
 
 pub fn add_routes(edit router: http.Router<Text>) {
-  router.read("GET /accounts", list_accounts)
+  router.query("GET /accounts", list_accounts)
   router.change("POST /accounts", add_account)
   router.change("PATCH /accounts/:id", change_role)
   router.change("DELETE /accounts/:id", close_account)
@@ -31,13 +31,13 @@ data AccountView is Json, Row {
   token_by: Int?,
 }
 
-fn list_accounts(lead: Lead, paging: owned.Wanted<200>) -> Page<AccountView> {
+fn list_accounts(lead: Lead, edit tx: Tx, paging: owned.Wanted<200>) -> Page<AccountView> {
   rows: sql.Rows<AccountView> = """
     select id, name, role, is_closed, added_by, token_by,
       id = {access.admin_id} or token_hash is not null as has_token
     from {access.accounts_for_lead(lead)}
     """
-  db.page<AccountView>(rows, "id", paging.page())
+  tx.page<AccountView>(rows, "id", paging.page())
 }
 
 type Name = Text where 1 <= it.char_count() <= 100

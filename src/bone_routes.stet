@@ -9,7 +9,7 @@ import server/owned
 import server/row
 import server/row_ids { Id }
 import server/verbs { Verbs }
-import ./access { Bones, Lead, Member }
+import ./access { Bones, Lead, Member, Writer }
 import ./bones { Bone, BoneType, Layer, TypeName }
 import ./quarry { Stored }
 import ./views { BoneRecord }
@@ -51,7 +51,7 @@ fn show_bone(_: Member, edit tx: Tx, label: Str) -> BoneView {
 
 data Recorded is Json, Row { label: Id<Bones> }
 
-fn record_bone(_: Member, edit tx: Tx, new: BoneRecord) -> Created<Recorded> {
+fn record_bone(_: Writer, edit tx: Tx, new: BoneRecord) -> Created<Recorded> {
   kind = checked_type(edit tx, new)
   recorded = tx.execute_one<Recorded>("""
     insert into {access.bones()} (label, type_id, side, length_mm, is_broken, maturity, layer)
@@ -68,7 +68,7 @@ fn record_bone(_: Member, edit tx: Tx, new: BoneRecord) -> Created<Recorded> {
   Created(recorded)
 }
 
-fn correct_bone(_: Member, edit tx: Tx, label: Str, patch: http.Patch<BoneRecord>) {
+fn correct_bone(_: Writer, edit tx: Tx, label: Str, patch: http.Patch<BoneRecord>) {
   stored = error.found(quarry.find_bone(edit tx, label))
   new = patch.applied_to(BoneRecord.of(stored.bone))
   if new.label != label {

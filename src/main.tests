@@ -5,7 +5,7 @@ import sql
 import tasks
 import server/access_test { Customer }
 import server/db { Schema }
-import server/scenarios { Reply, TestClient, anonymous, as_user, start }
+import server/scenarios { Reply, TestClient, anonymous, as_user, start, wait }
 import server/test_db
 import ./drawn_requests
 
@@ -280,6 +280,29 @@ test "a token that's issued while its account is closed never works" {
 
     expect bo.get("/bones").status() == 401
     expect listed(3).ends_with(`"is_closed":true,"has_token":false,"added_by":2}`)
+  })
+}
+
+// A caller signs in as their headers arrive, and can then keep the body back. The library only
+// signs them in again if that takes seconds.
+test "a write that was held back gets no rights that its caller has since lost" {
+  is_closed = each(true, false)
+  (method, path, body, as_excavator) = each(
+    ("PATCH", "/accounts/3", `{"role":"lead"}`, 403),
+    ("POST", "/accounts", `{"name":"Bo again","role":"lead"}`, 403),
+    ("POST", "/accounts/2/token", "{" ".repeat(20)}", 403),
+    ("PUT", "/bone-types/femur", `{"is_paired":true,"count":1}`, 403),
+    ("POST", "/skeletons", `{"name":"A"}`, 201),
+  )
+  with_team((_, bo) => {
+    replies = tasks.map_index(2, i => {
+      if i == 0 { return bo.with_slow_body(1s).call(method, path, body) }
+      wait(500ms)
+      if is_closed { lead().delete("/accounts/3") } else { set_role(lead(), 3, "excavator") }
+    })
+
+    expect replies[1].status() == 204
+    expect replies[0].status() == if is_closed { 401 } else { as_excavator }
   })
 }
 

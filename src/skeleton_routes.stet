@@ -7,7 +7,7 @@ import server/http { Created }
 import server/owned
 import server/row
 import server/verbs { Verbs }
-import ./access { Member }
+import ./access { Member, Writer }
 import ./bones { BoneType, Label, Side, TypeName }
 import ./quarry
 import ./skeleton { Place, Skeleton }
@@ -35,7 +35,7 @@ fn list_skeletons(_: Member, paging: owned.Wanted<200>) -> Page<Proposal> {
 data NewSkeleton is Json { name: Name }
 data Added is Json, Row { id: Int }
 
-fn propose_skeleton(_: Member, edit tx: Tx, new: NewSkeleton) -> Created<Added> {
+fn propose_skeleton(_: Writer, edit tx: Tx, new: NewSkeleton) -> Created<Added> {
   added = tx.execute_one<Added>("""
     insert into {access.skeletons()} (name) values ({new.name})
     on conflict (name) do nothing returning id
@@ -79,7 +79,7 @@ fn gap(built: Skeleton, kind: BoneType) -> Gap? {
 }
 
 // Its bones become loose again.
-fn delete_skeleton(_: Member, edit tx: Tx, id: Int) {
+fn delete_skeleton(_: Writer, edit tx: Tx, id: Int) {
   tx.execute(
     "update {access.bones()} set skeleton_id = null, element = null where skeleton_id = {id}"
   )
@@ -89,7 +89,7 @@ fn delete_skeleton(_: Member, edit tx: Tx, id: Int) {
 // `joins` is a fragment in the skeleton, if this is to be another piece of the same bone.
 data Assignment is Json { label: Label, joins: Label? = none }
 
-fn assign_bone(_: Member, edit tx: Tx, id: Int, wanted: Assignment) {
+fn assign_bone(_: Writer, edit tx: Tx, id: Int, wanted: Assignment) {
   _ = error.found(tx.find<Proposal>(access.skeletons(), id))
   stored = error.check_field("label", quarry.find_bone(edit tx, wanted.label), "isn't recorded")
   bone = stored.bone
@@ -120,7 +120,7 @@ fn place_beside(built: Skeleton, joins: Label?) -> Place {
   :joining(error.check_field("joins", at, "isn't a bone in this skeleton"))
 }
 
-fn release_bone(_: Member, edit tx: Tx, id: Int, label: Str) {
+fn release_bone(_: Writer, edit tx: Tx, id: Int, label: Str) {
   tx.must_change("""
     update {access.bones()} set skeleton_id = null, element = null
     where skeleton_id = {id} and label = {label}

@@ -7,6 +7,7 @@ import server/access_test { Customer }
 import server/db { Schema }
 import server/scenarios { Reply, TestClient, anonymous, as_user, start, wait }
 import server/test_db
+import ./drawn_accounts
 import ./drawn_requests
 
 with scenarios
@@ -934,6 +935,13 @@ test "bones of unknown side or maturity count toward the minimum" {
 test "the server answers drawn requests as a plain model of the dig does" (seed: u64) {
   set_time_limit(2m)
   with_server(() => drawn_requests.run(lead(), seed))
+}
+
+test "whoever can sign in is listed with the role that they have, after any drawn writes" (
+  seed: u64,
+) {
+  set_time_limit(2m)
+  with_server(() => drawn_accounts.run(lead(), seed))
 }
 
 // ## Access

@@ -41,7 +41,7 @@ pub fn Dig.write(edit self, write: Write) -> Answer {
   :done
 }
 
-fn Dig.write_unchecked(edit self, write: Write) -> Answer {
+pub fn Dig.write_unchecked(edit self, write: Write) -> Answer {
   match write {
     :set_type(name, is_paired, count) => {
       if @has_bones_of(name) and @kinds[name].is_paired != is_paired {

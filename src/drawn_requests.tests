@@ -8,6 +8,7 @@ import ./census
 import ./dig_model { Answer, Dig, Write }
 import ./model { Tenths }
 import ./views { BoneRecord }
+import ./wording { Said }
 
 const type_names: List<Text> = ["cervical", "femur", "rib"]
 const rare_type: Str = "tibia"  // It seldom has bones, so it can be deleted.
@@ -98,23 +99,30 @@ fn write(lead: TestClient, edit dig: Dig, wanted: Write) {
 
   expect answer == dig.write(wanted)
   if answer == :conflict("does_not_fit") { compare_misfit(reply, dig, wanted) }
+  if answer == :conflict("not_loose") and wanted is :assign(_, label, _) {
+    holder = dig.holder(label) else panic("the model refused a loose bone")
+    expect reply.text_at("error") == "that bone is already in skeleton {holder}"
+  }
 }
 
 data ShownMisfit is Json { skeleton: Int, bone: Text, reasons: List<ShownReason> }
 
-// If a write is about one bone, so is its refusal, which leaves out none of that bone's clashes.
+// A refusal's reasons are true of the dig as the write would have left it. If a write is about one
+// bone, so is its refusal, which leaves out none of that bone's clashes.
 fn compare_misfit(reply: Reply, dig: Dig, wanted: Write) {
+  shown = json.decode<ShownMisfit>(reply.body)
   var tried = copy dig
+  expect tried.write_unchecked(wanted) is :done
+  expect_true_reasons(tried, shown.bone, shown.reasons)
+  expect reply.text_at("error") == "{shown.bone} wouldn't fit skeleton {shown.skeleton}"
+  expect tried.holder(shown.bone) == shown.skeleton
+
   (id, label) = match wanted {
     :assign(skeleton, bone, _) => (skeleton, copy bone)
-    :correct(new) => {
-      tried.records[new.label] = new
-      (dig.holder(new.label) else panic("a loose bone was refused"), copy new.label)
-    }
+    :correct(new) => (dig.holder(new.label) else panic("a loose bone was refused"), copy new.label)
     else => return
   }
 
-  shown = json.decode<ShownMisfit>(reply.body)
   expect shown.skeleton == id and shown.bone == label and not shown.reasons.is_empty()
   expect cited_clashes(shown.reasons) == tried.clashes(id, label)
 }
@@ -165,7 +173,7 @@ data ShownGap { kind: Text, missing: Int, sides: List<Side> }
 ShownGap is Json { kind as "type" }
 data ShownSkeleton is Json { elements: List<ShownElement>, gaps: List<ShownGap> }
 data ShownCandidate is Json { bone: BoneRecord, has_empty_place: Bool, could_join: List<Text> }
-data ShownReason is Json { code: Text, bones: List<Text> }
+data ShownReason is Json { code: Text, message: Text, bones: List<Text> }
 data ShownExclusion is Json { bone: BoneRecord, reasons: List<ShownReason> }
 data ShownCitation is Json { animals: Int, bones: List<Text> }
 data ShownMinimum is Json { animals: Int, evidence: List<ShownCitation> }
@@ -243,6 +251,15 @@ fn compare_searches(lead: TestClient, dig: Dig, id: Int, kind: Text?) {
       == not dig.has_room(id, each.bone.label)
     expect each.reasons.all(reason => reason.code != "not_one_bone")
     expect cited_clashes(each.reasons) == dig.clashes(id, each.bone.label)
+    expect_true_reasons(dig, each.bone.label, each.reasons)
+  }
+}
+
+fn expect_true_reasons(dig: Dig, label: Str, reasons: [ShownReason]) {
+  for reason in reasons {
+    cited = reason.bones.map(other => dig.bone(other))
+    said = Said { code: reason.code, message: reason.message, cited }
+    wording.expect_true_reason(dig.proportions, dig.bone(label), said)
   }
 }
 

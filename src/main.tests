@@ -930,6 +930,52 @@ test "bones of unknown side or maturity count toward the minimum" {
   })
 }
 
+// ## What the messages say
+
+// Starts the server with four types, of which an animal has one, and two proportions to the femur.
+fn with_limbs(scene: fn()) {
+  with_server(() => {
+    for name in ["femur", "humerus", "tibia", "sacrum"] {
+      expect set_type(name, name != "sacrum", 1).status() == 204
+    }
+
+    expect set_proportion("humerus/femur", "0.7", "0.9").status() == 204
+    expect set_proportion("tibia/femur", "0.55", "0.65").status() == 204
+    scene()
+  })
+}
+
+test "bones of two types that rule out a length each get their own proportion" {
+  with_limbs(() => {
+    record(lead(), [
+      bone_json("H1", "humerus", "left", 800, layer: 3),
+      bone_json("T1", "tibia", "left", 600, layer: 3),
+      bone_json("F1", "femur", "left", 2000, layer: 3),
+    ])
+
+    excluded = lead().get("{propose(lead(), "A", ["H1", "T1"])}/exclusions")
+    expect labels_in(excluded) == ["F1"]
+    expect excluded.json_at("items.0.reasons")
+      == `[{"code":"too_long","message":"At 2000 mm, it's too long for H1, at 800 mm. `
+        + `The length of humerus over femur has to be 0.7 to 0.9.","bones":["H1"]},`
+        + `{"code":"too_long","message":"At 2000 mm, it's too long for T1, at 600 mm. `
+        + `The length of tibia over femur has to be 0.55 to 0.65.","bones":["T1"]}]`
+  })
+}
+
+test "an unpaired bone isn't said to be on each side" {
+  with_limbs(() => {
+    record(lead(), ["S1", "S2"].map(label => bone_json(label, "sacrum", "midline", 900, layer: 3)))
+    excluded = lead().get("{propose(lead(), "A", ["S1"])}/exclusions")
+    expect labels_in(excluded) == ["S2"]
+    expect excluded.json_at("items.0.reasons")
+      == `[{"code":"no_room","message":"One animal has 1 of sacrum, and there's no room for another.",`
+        + `"bones":["S1"]}]`
+    expect lead().get("/minimum").text_at("evidence.0.message")
+      == "Layer 3 has 2 of adult sacrum, and one animal has 1, so that takes 2 animals."
+  })
+}
+
 // ## Against a model
 
 test "the server answers drawn requests as a plain model of the dig does" (seed: u64) {

@@ -1,5 +1,8 @@
-import ./compatibility { Proportion }
-import ./samples { femur, humerus, whole }
+import ./bones { Side }
+import ./compatibility { Proportion, Ratio }
+import ./model { Tenths }
+import ./samples { Find, cervical, femur, humerus, rib, whole }
+import ./wording { Said }
 
 // Returns the message that rules `bone` out beside `other`, if there is one.
 fn message_for(proportions: Proportions, bone: Bone, other: Bone) -> Text? {
@@ -33,5 +36,57 @@ test "a reader who does the division that a reason describes finds it out of ran
     if is_bone_first { ratios.push((length_mm, 1000)) }
     if not is_bone_first or said.contains("both ways") { ratios.push((1000, length_mm)) }
     expect ratios.any(((a, b)) => not (range.min.units * b <= 1000 * a <= range.max.units * b))
+  }
+}
+
+// No two are alike, and a femur has one to each type, so it often clashes with several at once.
+const tenths: List<Tenths> = [
+  Tenths { kind: "femur", to: "femur", low: 9, high: 11 },
+  Tenths { kind: "humerus", to: "femur", low: 7, high: 9 },
+  Tenths { kind: "femur", to: "cervical", low: 11, high: 14 },
+  Tenths { kind: "rib", to: "femur", low: 10, high: 13 },
+]
+
+fn empty_skeleton() -> Skeleton {
+  ids = Map.of([femur(), humerus(), cervical(), rib()], kind => (copy kind.name, kind.id))
+  tenth: Ratio = 0.1
+  Skeleton(Map.of(tenths, each => {
+    ((ids[each.kind], ids[each.to]), Proportion { min: tenth * each.low, max: tenth * each.high })
+  }))
+}
+
+fn expect_true_reasons(built: Skeleton, bone: Bone, place: Place) {
+  held = built.elements.flat_map(element => copy element.pieces)
+  for reason in explain(built.proportions, bone, verdicts.objections(built, bone, place)) {
+    cited = held.filter(other => reason.bones.has(other.label))
+    wording.expect_true_reason(tenths, bone, Said {
+      code: reason.code,
+      message: reason.message,
+      cited,
+    })
+  }
+}
+
+test "a reason about length is true of each bone that it cites, whichever two are in the way" {
+  kinds = [femur(), humerus(), cervical(), rib()]
+  bones = ["A", "B", "C"].map(label => {
+    kind = kinds[each(0..4)]
+    side: Side = if not kind.is_paired { :midline } else if label == "A" { :left } else { :right }
+    whole(label, kind, side, each(800, 1000, 1100))
+  })
+
+  var built = empty_skeleton()
+  if built.add(bones[0], :empty) and built.add(bones[1], :empty) {
+    expect_true_reasons(built, bones[2], :empty)
+  }
+}
+
+test "every reason is true of each bone that it cites" (finds: List<Find>) {
+  bones = samples.bones_of(finds.first_items(20))
+  var built = empty_skeleton()
+  for bone in bones {
+    expect_true_reasons(built, bone, :empty)
+    for at in 0..built.elements.size { expect_true_reasons(built, bone, :joining(at)) }
+    _ = built.add(bone, verdicts.places(built, bone).last() else :empty)
   }
 }

@@ -8,7 +8,7 @@ import ./census
 import ./dig_model { Answer, Dig, Write }
 import ./model { Tenths }
 import ./views { BoneRecord }
-import ./wording { Said }
+import ./wording { Group, Said }
 
 const type_names: List<Text> = ["cervical", "femur", "rib"]
 const rare_type: Str = "tibia"  // It seldom has bones, so it can be deleted.
@@ -273,7 +273,12 @@ fn cited_clashes(reasons: [ShownReason]) -> Set<(Text, Text)> {
 fn compare_minimum(lead: TestClient, dig: Dig) {
   bones = dig.records.keys().map(label => dig.bone(label))
   evidence = census.evidence(bones.sorted_by(bone => (bone.layer, bone.label[..])))
-  expect json.decode<ShownMinimum>(lead.get("/minimum").body) == ShownMinimum {
+  shown = lead.get("/minimum")
+  for group in json.decode<List<Group>>(shown.json_at("evidence")) {
+    wording.expect_true_group(group, bones)
+  }
+
+  expect json.decode<ShownMinimum>(shown.body) == ShownMinimum {
     animals: census.minimum(evidence),
     evidence: evidence.map(repeat => {
       ShownCitation { animals: repeat.animals(), bones: repeat.bones.map(bone => copy bone.label) }

@@ -963,6 +963,21 @@ test "bones of two types that rule out a length each get their own proportion" {
   })
 }
 
+test "the minimum gives no maturity for a bone whose maturity is unknown" {
+  (first, second) = each(("adult", "unknown"), ("unknown", "adult"), ("unknown", "unknown"))
+  with_limbs(() => {
+    record(lead(), [
+      bone_json("F1", "femur", "left", 1800, maturity: first, layer: 3),
+      bone_json("F2", "femur", "left", 1800, maturity: second, layer: 3),
+    ])
+
+    minimum = lead().get("/minimum")
+    expect minimum.int_at("animals") == 2 and minimum.int_at("evidence.size") == 1
+    expect minimum.text_at("evidence.0.message")
+      == "Layer 3 has 2 of left femur, and one animal has 1, so that takes 2 animals."
+  })
+}
+
 test "an unpaired bone isn't said to be on each side" {
   with_limbs(() => {
     record(lead(), ["S1", "S2"].map(label => bone_json(label, "sacrum", "midline", 900, layer: 3)))

@@ -1,7 +1,10 @@
 // Tests that a message is true of the bones that it cites. It calls none of the program's rules or
 // wording.
-import ./bones { Bone }
+import json { Json }
+import ./bones { Bone, Side }
 import ./model { Tenths }
+
+// ## Reasons
 
 pub data Said { code: Text, message: Text, cited: List<Bone> }
 
@@ -62,4 +65,43 @@ fn fault_by(rule: Tenths, bone: Bone, other: Bone) -> Str {
 
 fn length(bone: Bone) -> Text {
   if bone.is_broken { "{bone.length_mm} mm or more" } else { "{bone.length_mm} mm" }
+}
+
+// ## The minimum
+
+// A group of evidence, as it's sent.
+pub data Group {
+  animals: Int,
+  layer: Int,
+  kind: Text,
+  side: Side?,
+  per_animal: Int,
+  bones: List<Text>,
+  message: Text,
+}
+
+pub Group is Json { kind as "type" }
+
+// Its fields and its message have to be true of each of the bones that it cites.
+pub fn expect_true_group(group: Group, quarry: [Bone]) {
+  cited = quarry.filter(bone => group.bones.has(bone.label))
+  expect cited.size == group.bones.size > 0
+  for bone in cited {
+    expect bone.layer == group.layer and bone.kind.name == group.kind
+    expect group.side is none or (group.side == bone.side and bone.side is not :unknown)
+  }
+
+  kind = cited[0].kind
+  is_both_sides = kind.is_paired and group.side is none
+  expect group.per_animal == if is_both_sides { 2 * kind.count } else { kind.count }
+  expect (group.animals - 1) * group.per_animal < cited.size <= group.animals * group.per_animal
+
+  var words = List<Text>()
+  maturities = Set.of(cited.map(bone => bone.maturity)).keys()
+  if maturities is [shared] and shared is not :unknown { words.push(shared.name) }
+  if group.side is some(side) and side is not :midline { words.push(side.name) }
+  words.push(kind.name)
+  expect group.message
+    == "Layer {group.layer} has {cited.size} of {words.join(" ")}, and one animal has {group.per_animal}, "
+      + "so that takes {group.animals} animal{if group.animals == 1 { "" } else { "s" }}."
 }

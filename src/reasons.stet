@@ -25,6 +25,15 @@ pub fn explain(proportions: Proportions, bone: Bone, objections: [Objection]) ->
     any objection in objections { is_reason_for(reason, objection) }
   }
 
+  // A reason about length only cites bones of one type, so one proportion rules them all out.
+  claim every reason in result {
+    if reason.code == "too_long" or reason.code == "too_short" {
+      any objection in objections {
+        any example in objection.others { cites_only(reason, objection.others, example.kind.id) }
+      }
+    }
+  }
+
   var reasons = List<Reason>()
   for objection in objections {
     // Each type has its own proportion, so lengths are explained a type at a time.
@@ -35,6 +44,10 @@ pub fn explain(proportions: Proportions, bone: Bone, objections: [Objection]) ->
         message: message(proportions, objection.cause, bone, others[0]),
         bones: others.map(other => copy other.label),
       })
+
+      prove if is_length {
+        cites_only(reasons[reasons.size - 1], objection.others, others[0].kind.id)
+      }
     }
   }
 
@@ -47,6 +60,12 @@ spec fn is_reason_for(reason: Reason, objection: Objection) -> Bool {
     and every label in reason.bones {
       any other in objection.others { other.label == label }
     }
+}
+
+spec fn cites_only(reason: Reason, others: [Bone], type_id: Int) -> Bool {
+  every label in reason.bones {
+    any other in others { other.label == label and other.kind.id == type_id }
+  }
 }
 
 fn code_of(cause: Cause) -> Text {

@@ -12,12 +12,12 @@ TOKEN = "the-admin-token-for-this-script"
 MAX_WRITE_SECONDS = 6  # Other writes may have to wait for one.
 
 
-def call(method, path, body=None):
+def call(method, path, body=None, token=TOKEN):
     request = urllib.request.Request(
         os.environ["URL"] + path,
         method=method,
         data=None if body is None else json.dumps(body).encode(),
-        headers={"Authorization": f"Bearer {TOKEN}", "Content-Type": "application/json"},
+        headers={"Authorization": f"Bearer {token}", "Content-Type": "application/json"},
     )
     try:
         reply = urllib.request.urlopen(request, timeout=60)
@@ -67,6 +67,31 @@ def many_excavators():
     statuses = at_once([("POST", "/skeletons/1/bones", {"label": label(n)}) for n in range(64)])
     assert statuses == [204] * 5 + [409] * 59, statuses
     assert expect(200, "GET", "/minimum")["animals"] == 40
+
+
+def many_accounts():
+    # Accounts have no quota.
+    sql("""insert into account (name, role, token_hash)
+             select repeat('\U0001F995', 100), 'lead', sha256(n::text::bytea) from generate_series(2, 100000) n;
+           analyze account""")
+    first = expect(200, "GET", "/accounts")
+    second = expect(200, "GET", f"/accounts?after={first['next']}")
+    assert [each["id"] for each in first["items"] + second["items"]] == list(range(1, 401))
+    expect(204, "PATCH", "/accounts/100000", {"role": "excavator"})
+    expect(204, "DELETE", "/accounts/100000")
+
+    # Each is closed while tokens are being issued for it.
+    for account in range(2, 22):
+        issue = ("POST", f"/accounts/{account}/token")
+        with ThreadPoolExecutor(3) as pool:
+            before, closing, after = pool.map(
+                lambda each: call(*each), [issue, ("DELETE", f"/accounts/{account}"), issue])
+        assert closing[0] == 204, closing
+        for status, reply in [before, after]:
+            if status == 201:
+                assert call("GET", "/bones", token=reply["token"])[0] == 401
+            else:
+                assert (status, reply["code"]) == (409, "account_closed"), reply
 
 
 def full_quarry():
@@ -173,6 +198,7 @@ server = subprocess.Popen([os.environ["PROGRAM"]], env={**os.environ, "ADMIN_TOK
 try:
     wait_until_up()
     many_excavators()
+    many_accounts()
     full_quarry()
     for pieces, types in [(1000, 1), (1000, 10), (1000, 100), (500, 500), (100, 100), (50, 1)]:
         quick_writes(pieces, types)

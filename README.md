@@ -3,7 +3,7 @@
 A dig's HTTP service, on Postgres. It finds which fossil bones could come from the same animal, and how many animals the quarry must contain at least.
 
 ## Running it
-Build it with `stet release`, which writes the program to out/. It needs Postgres 14 or later, and makes its own tables.
+Build it with `stet release`, which writes the program to out/. It needs Postgres 14 or later, and makes its own tables. When you upgrade from a build that can't list accounts, stop that one first. It won't start again, since it wouldn't record who issues a token.
 
 | Setting | |
 |-|-|
@@ -72,7 +72,7 @@ Skeletons:
 
 Candidates and exclusions:
 - A bone is a candidate exactly when the skeleton would accept it in some place, and `has_empty_place` and `could_join` give just those places. Any other bone gets at least one reason.
-- A reason about layer, maturity or length is true of each bone that it cites, and no bone that clashes in one of those ways is left out.
+- A reason about layer, maturity or length is true of each bone that it cites, and no bone that clashes in one of those ways is left out. A reason about length cites bones of just one type. That's about which bones are cited: a message's words are only tested.
 - An excluded bone gets `no_room` exactly when it has no place. That cites at least one of the skeleton's bones, and only ones of the same type.
 - Of the bones that were read, a page holds the first that are wanted, up to its limit. It has a `next` exactly when there are more.
 
@@ -90,11 +90,15 @@ The minimum:
 ### Checked at run time
 - At each commit, the database refuses a write that would leave a skeleton with too many of a bone, joined pieces that couldn't be one bone, two layers, two known maturities, or lengths out of proportion. It also refuses a side that doesn't suit a bone's type. That holds whichever route writes, but the SQL of those rules is only tested.
 - The database keeps labels unique, and a bone in one skeleton.
+- The database refuses to give a closed account a token or to open it again, and to close or demote account 1.
+- Each write reads its caller's account again in its own transaction, and is refused if that has been closed or no longer has the role. That doesn't notice a token that was replaced while the write was on its way, so close the account of someone who leaves.
 - A stored skeleton is built again by the proved functions when it's shown, searched or added to, and when one of its bones is corrected. When a count or a proportion is set, that's done for its bones of those types.
 
 ### Only tested
 - That the routes read, save and reply as they should, and accept what's valid. Drawn sequences of writes go to the server and to a plain model, and the replies, bones, gaps, candidates and exclusions have to agree, page by page. For the minimum, that test only shows that the route gives the proved function's answer for all of the bones.
 - That the minimum is enough animals when every side and maturity is known. It's compared with a brute-force search.
-- The codes and wording of reasons, how a group is written as evidence, which bone a refusal is about, and just which bones a `no_room` or a `not_one_bone` cites.
+- That a reason's message, and a group's message and fields, are true of every bone that they cite. They're compared with a plain model, for generated bones and for the replies to the drawn writes.
+- The codes of reasons, which bone a refusal is about, and just which bones a `no_room` or a `not_one_bone` cites.
 - Who may use each route, that only an account's newest token works, that a retry isn't done twice, and that simultaneous requests can't break a skeleton.
+- That the list has everyone who can sign in, with their real role, who added them and who issued their token. Drawn changes to accounts go to the server and to a plain model, and every token is tried after each. Closing an account while it's being issued a token is tested too.
 - The quotas. test/full_quarry.py, which needs Python and psql, runs the built server with every quota full, and times its writes with skeletons of six shapes. It loads its sample rows with the database's rules turned off.

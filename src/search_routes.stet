@@ -56,12 +56,16 @@ fn candidate(built: Skeleton, bone: Bone) -> Candidate {
 
 data Exclusion is Json { bone: BoneRecord, reasons: List<Reason> }
 
-fn list_exclusions(_: Member, request: http.Request, id: Int, search: Search) -> Page<Exclusion> {
+// A page can cite 300,000 labels. Only work inside `compute` may pass the limit on CPU time, so its
+// JSON is written there too.
+fn list_exclusions(_: Member, request: http.Request, id: Int, search: Search) -> http.Response {
   (built, loose) = load(id, search)
-  request.compute(() => {
+  body = request.compute(() => {
     page = first_page(loose, search.limit, bone => not verdicts.is_candidate(built, bone))
-    Page { items: page.items.map(bone => exclusion(built, bone)), next: page.next }
+    json.encode(Page { items: page.items.map(bone => exclusion(built, bone)), next: page.next })
   })
+
+  http.json(200, body)
 }
 
 fn exclusion(built: Skeleton, bone: Bone) -> Exclusion {

@@ -14,15 +14,20 @@ None.
 8. Everyone who can sign in is in the list of accounts, with the role that they really have.
 9. A closed account never gets in again, even if it's closed while a token is being issued for it.
 10. Whatever a message says about a bone or a type is true.
+11. While chaining is on, every skeleton could be completed: some lengths for its missing bones and full lengths for its broken ones meet all the proportions at once. No bone that would keep that true is refused for its length. Those lengths needn't be whole or within 1 to 20,000.
+12. A whole bone gets no reason about length exactly when it's within its gap's lengths. For a fragment, only the greatest counts.
+13. The proportions that a reason or a refusal names really do rule out what it says.
 
 ## Other rules
 - One animal has one layer and one maturity. If a carcass straddles two beds, record them as one layer, or the minimum will be too high.
 - An unknown side or maturity may be any.
 - Any broken bones of one type and layer could be one bone, unless their sides or maturities are known to differ. Their lengths aren't added up, since a bone can split lengthwise. A whole bone has no missing piece, so a fragment beside it is a second bone.
-- Being compatible is a matter of two bones at a time. Proportions aren't chained through a third type, and a fragment gets no further rule. So a femur fragment fits a skeleton whose humerus needs a femur of at most 1,143 mm, and whose tibia needs one of at least 2,000 mm. It's the humerus and the tibia that disagree, and refusing the fragment would blame the wrong bone.
+- Being compatible is a matter of two bones at a time. While chaining is off, only the proportion between their own types counts. So a femur fragment then fits a skeleton whose humerus needs a femur of at most 1,143 mm, and whose tibia needs one of at least 2,000 mm. It's the humerus and the tibia that disagree, and refusing the fragment would blame the wrong bone.
+- While chaining is on, two bones also have to meet every chain of proportions between their types. A chain may be of any length, take each proportion either way round, pass through types that have no bones, and end at the type where it began. Its limits multiply exactly, and include both ends.
+- A reason's `through` follows the tightest chain, even if a shorter one would also rule the bones out. Its message gives that chain's proportions in order from the refused bone's end, and gives one just once if the chain goes out and back by it.
 - A change that contradicts a skeleton is refused, and nothing is taken out of a skeleton silently. The reasons describe the bones, counts and proportions as that change would have left them.
 - The minimum is what repeated bones prove, and can be below the true least number. Two adult femora of unknown side, two left femora of unknown maturity and a juvenile humerus, all whole and from one layer, count as 2 animals, but take 3.
-- Proportions don't raise the minimum. A small left femur and a huge right one can't share a skeleton, but count as one animal.
+- Proportions don't raise the minimum, chained or not. A small left femur and a huge right one can't share a skeleton, but count as one animal.
 - The minimum counts every bone, in a skeleton or not, and doesn't depend on the skeletons. Of fragments that could be one bone, it cites one.
 - Each fragment takes a place of its own in a skeleton, unless it's assigned as joining another.
 - Candidates are each compared with the skeleton, and not with one another.

@@ -17,7 +17,9 @@ pub type Label = Text
   where 1 <= it.size <= 40 and it.bytes.all(c => c is 'A'..='Z' | '0'..='9' | '-'),
     "must be 1 to 40 capital letters, digits or hyphens"
 
-pub type Millimeters = Int where 1 <= it <= 20_000
+pub const max_length_mm = 20_000
+
+pub type Millimeters = Int where 1 <= it <= max_length_mm
 pub type Layer = Int where 0 <= it <= 999
 
 pub type Side = left | right | midline | unknown

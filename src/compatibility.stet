@@ -1,6 +1,6 @@
 // Whether two bones could come from one animal, and whether two fragments could be one bone.
 import sql { Row }
-import ./bones { Bone, Maturity, Millimeters, Side }
+import ./bones { Bone, Maturity, Millimeters, Side, max_length_mm }
 
 pub type Ratio = Decimal(3) where 0.001 <= it <= 1000
 
@@ -86,6 +86,49 @@ fn is_too_long(proportions: Proportions, bone: Bone, other: Bone) -> Bool {
 
   proportions.get((other.kind.id, bone.kind.id)) is some(inverse)
     and other.length_mm * 1000 < inverse.min.units * bone.length_mm
+}
+
+// The greatest length at which a bone of that type isn't too long for `other`.
+pub fn longest_beside(proportions: Proportions, type_id: Int, other: Bone) -> Int {
+  claim 0 <= result <= 20_000
+  claim every bone: Bone {
+    if bone.kind.id == type_id {
+      has_clash(:too_long, proportions, bone, other) == (bone.length_mm > result)
+    }
+  }
+
+  var longest = max_length_mm
+  if other.is_broken { return longest }
+  if proportions.get((type_id, other.kind.id)) is some(proportion) {
+    longest = min(longest, proportion.max.units * other.length_mm / 1000)
+  }
+
+  if proportions.get((other.kind.id, type_id)) is some(inverse) {
+    longest = min(longest, other.length_mm * 1000 / inverse.min.units)
+  }
+
+  longest
+}
+
+// The least length at which a whole bone of that type isn't too short for `other`.
+pub fn shortest_beside(proportions: Proportions, type_id: Int, other: Bone) -> Int {
+  claim every bone: Bone {
+    if bone.kind.id == type_id {
+      has_clash(:too_short, proportions, bone, other)
+        == (not bone.is_broken and bone.length_mm < result)
+    }
+  }
+
+  var shortest = 1
+  if proportions.get((type_id, other.kind.id)) is some(proportion) {
+    shortest = max(shortest, (proportion.min.units * other.length_mm).ceil_div(1000))
+  }
+
+  if proportions.get((other.kind.id, type_id)) is some(inverse) {
+    shortest = max(shortest, (other.length_mm * 1000).ceil_div(inverse.max.units))
+  }
+
+  shortest
 }
 
 // ## What's claimed

@@ -170,8 +170,7 @@ pub fn Dig.has_room(self, id: Int, label: Str) -> Bool {
 }
 
 // Returns the code of each clash, with the label of the skeleton's bone that it's with.
-pub fn Dig.clashes(self, id: Int, label: Str) -> Set<(Text, Text)> {
-  bone = @bone(label)
+pub fn Dig.clashes(self, id: Int, bone: Bone) -> Set<(Text, Text)> {
   var found = Set<(Text, Text)>()
   for other in @parts(id).flat_map(pieces => copy pieces) {
     if bone.layer != other.layer { found.add(("other_layer", other.label)) }
@@ -187,6 +186,23 @@ pub fn Dig.clashes(self, id: Int, label: Str) -> Set<(Text, Text)> {
   }
 
   found
+}
+
+const all_lengths: List<Int> = List.filled_by(20_000, at => at + 1)
+
+// Returns a gap's least and greatest lengths, by trying whole bones of that type.
+pub fn Dig.lengths(self, id: Int, kind: BoneType) -> (Int?, Int?) {
+  too_short = all_lengths.partition_point(length_mm => @gets(id, kind, length_mm, "too_short"))
+  not_too_long =
+    all_lengths.partition_point(length_mm => not @gets(id, kind, length_mm, "too_long"))
+  (
+    if too_short == 0 { none } else { too_short + 1 },
+    if not_too_long == all_lengths.size { none } else { not_too_long },
+  )
+}
+
+fn Dig.gets(self, id: Int, kind: BoneType, length_mm: Int, code: Str) -> Bool {
+  @clashes(id, samples.whole("X", kind, :unknown, length_mm)).any(clash => clash.0 == code)
 }
 
 // Counts how many more bones of a type would fit on a side, by adding them until one doesn't.

@@ -124,7 +124,7 @@ fn compare_misfit(reply: Reply, dig: Dig, wanted: Write) {
   }
 
   expect shown.skeleton == id and shown.bone == label and not shown.reasons.is_empty()
-  expect cited_clashes(shown.reasons) == tried.clashes(id, label)
+  expect cited_clashes(shown.reasons) == tried.clashes(id, tried.bone(label))
 }
 
 fn send(lead: TestClient, dig: Dig, wanted: Write) -> Reply {
@@ -169,7 +169,15 @@ ShownProportion is Json { kind as "type" }
 data ShownBone is Json { record: format.Flat<BoneRecord>, skeleton: Int? }
 data ShownName is Json { id: Int, name: Text }
 data ShownElement is Json { pieces: List<BoneRecord> }
-data ShownGap { kind: Text, missing: Int, sides: List<Side> }
+
+data ShownGap {
+  kind: Text,
+  missing: Int,
+  sides: List<Side>,
+  min_length_mm: Int?,
+  max_length_mm: Int?,
+}
+
 ShownGap is Json { kind as "type" }
 data ShownSkeleton is Json { elements: List<ShownElement>, gaps: List<ShownGap> }
 data ShownCandidate is Json { bone: BoneRecord, has_empty_place: Bool, could_join: List<Text> }
@@ -213,10 +221,13 @@ fn compare_skeleton(lead: TestClient, dig: Dig, id: Int) {
 
   gaps = dig.kinds.values().sorted_by(kind => kind.name[..]).map(kind => {
     sides: List<Side> = if kind.is_paired { [:left, :right] } else { [:midline] }
+    (min_length_mm, max_length_mm) = dig.lengths(id, kind)
     ShownGap {
       kind: kind.name,
       missing: dig.room(id, kind, :unknown),
       sides: sides.filter(side => dig.room(id, kind, side) > 0),
+      min_length_mm,
+      max_length_mm,
     }
   })
 
@@ -250,7 +261,7 @@ fn compare_searches(lead: TestClient, dig: Dig, id: Int, kind: Text?) {
     expect each.reasons.any(reason => reason.code == "no_room")
       == not dig.has_room(id, each.bone.label)
     expect each.reasons.all(reason => reason.code != "not_one_bone")
-    expect cited_clashes(each.reasons) == dig.clashes(id, each.bone.label)
+    expect cited_clashes(each.reasons) == dig.clashes(id, dig.bone(each.bone.label))
     expect_true_reasons(dig, each.bone.label, each.reasons)
   }
 }

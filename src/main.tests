@@ -991,6 +991,55 @@ test "an unpaired bone isn't said to be on each side" {
   })
 }
 
+// ## A gap's lengths
+
+// Returns the least and the greatest length of the skeleton's gap for a type.
+fn gap_lengths(skeleton: Str, kind: Str) -> (Int?, Int?) {
+  shown = json.parse(lead().get(skeleton).body)
+  for gap in shown.at("gaps").items() {
+    if gap.at("type").text() == kind {
+      return (gap.at("min_length_mm").opt_int(), gap.at("max_length_mm").opt_int())
+    }
+  }
+
+  panic("there's no gap for {kind}")
+}
+
+test "a gap's lengths suit every bone, so the least may exceed the greatest" {
+  with_limbs(() => {
+    record(lead(), [
+      bone_json("H1", "humerus", "left", 1700),
+      bone_json("T1", "tibia", "left", 500),
+    ])
+    skeleton = propose(lead(), "A", ["H1"])
+    expect gap_lengths(skeleton, "femur") == (1889, 2428)
+    expect assign(lead(), skeleton, "T1").status() == 204
+    expect gap_lengths(skeleton, "femur") == (1889, 909)
+    expect lead().patch("/bones/T1", `{"is_broken":true}`).status() == 204
+    expect gap_lengths(skeleton, "femur") == (1889, 2428)
+  })
+}
+
+test "a gap's length is left out if it rules out nothing, and is 20001 or 0 if it rules out all" {
+  cases: List<(Int, Str, (Int?, Int?))> = [
+    (999, "0.001", (none, 0)),
+    (1000, "0.001", (none, 1)),
+    (1001, "0.001", (2, 1)),
+    (19_999, "1", (19_999, 19_999)),
+    (20_000, "1", (20_000, none)),
+    (20_000, "1000", (20_001, none)),
+  ]
+  with_limbs(() => {
+    record(lead(), [bone_json("F1", "femur", "left", 1)])
+    skeleton = propose(lead(), "A", ["F1"])
+    for (length_mm, ratio, lengths) in cases {
+      expect lead().patch("/bones/F1", bone_json("F1", "femur", "left", length_mm)).status() == 204
+      expect set_proportion("sacrum/femur", ratio, ratio).status() == 204
+      expect gap_lengths(skeleton, "sacrum") == lengths
+    }
+  })
+}
+
 // ## Against a model
 
 test "the server answers drawn requests as a plain model of the dig does" (seed: u64) {

@@ -30,17 +30,18 @@ pub fn can_give_sides(parts: [List<Bone>], taken: List<(Int, Side)> = []) -> Boo
 // A bone of the type named `kind` is `low` to `high` tenths as long as one of `to`.
 pub data Tenths { kind: Text, to: Text, low: Int, high: Int }
 
-// This looks for full lengths that meet the proportions. It's for the lengths in samples.tests.
+// This looks for full lengths that meet the proportions, for two bones at a time.
 pub fn is_in_proportion(proportions: [Tenths], parts: [List<Bone>]) -> Bool {
   all = parts.flat_map(pieces => copy pieces)
   proportions.all(wanted => all.all(a => all.all(b => {
     if a.kind.name != wanted.kind or b.kind.name != wanted.to or a.label == b.label { return true }
-    full_lengths(a).any(x => full_lengths(b).any(y => wanted.low * y <= 10 * x <= wanted.high * y))
-  })))
-}
 
-fn full_lengths(bone: Bone) -> List<Int> {
-  List.filled_by(if bone.is_broken { 10 } else { 1 }, step => bone.length_mm + 100 * step)
+    // If any will do, so will the recorded ones, or those with one grown to an end of the range.
+    (x, y) = (a.length_mm, b.length_mm)
+    wanted.low * y <= 10 * x <= wanted.high * y or [wanted.low, wanted.high].any(end => {
+      (a.is_broken and end * y >= 10 * x) or (b.is_broken and 10 * x >= end * y)
+    })
+  })))
 }
 
 // Tries every way to share the bones out, joining fragments or not, and ignores proportions.

@@ -8,7 +8,8 @@ import server/owned
 import server/row
 import server/verbs { Verbs }
 import ./access { Member, Writer }
-import ./bones { BoneType, Label, Side, TypeName }
+import ./bones { BoneType, Label, Side, TypeName, max_length_mm }
+import ./lengths { Lengths }
 import ./quarry
 import ./skeleton { Place, Skeleton }
 import ./views { BoneRecord }
@@ -52,8 +53,16 @@ fn propose_skeleton(_: Writer, edit tx: Tx, new: NewSkeleton) -> Created<Added> 
 data ElementView { kind: TypeName, side: Side, pieces: List<BoneRecord> }
 ElementView is Json { kind as "type" }
 
-// `missing` more bones of this type would fit, from any of these sides.
-data Gap { kind: TypeName, missing: Int, sides: List<Side> }
+// `missing` more bones of this type would fit, from any of these sides. A limit on their length is
+// left out if it rules nothing out.
+data Gap {
+  kind: TypeName,
+  missing: Int,
+  sides: List<Side>,
+  min_length_mm: Int?,
+  max_length_mm: Int?,
+}
+
 Gap is Json { kind as "type" }
 
 data SkeletonView is Json { id: Int, name: Text, elements: List<ElementView>, gaps: List<Gap> }
@@ -75,7 +84,14 @@ fn gap(built: Skeleton, kind: BoneType) -> Gap? {
   missing = built.room(kind, none)
   if missing == 0 { return none }
   sides = kind.known_sides().filter(side => built.room(kind, side) > 0)
-  Gap { kind: kind.name, missing, sides }
+  Lengths { least, greatest } = Lengths.of(built, kind.id)
+  Gap {
+    kind: kind.name,
+    missing,
+    sides,
+    min_length_mm: if least > 1 { least } else { none },
+    max_length_mm: if greatest < max_length_mm { greatest } else { none },
+  }
 }
 
 // Its bones become loose again.

@@ -8,6 +8,7 @@ import ./access { Member }
 import ./bones { Bone, Label, TypeName }
 import ./quarry
 import ./reasons { Reason }
+import ./sieve { Sieve }
 import ./skeleton { Skeleton }
 import ./verdicts
 import ./views { BoneRecord }
@@ -32,7 +33,8 @@ data Candidate is Json { bone: BoneRecord, has_empty_place: Bool, could_join: Li
 fn list_candidates(_: Member, request: http.Request, id: Int, search: Search) -> Page<Candidate> {
   (built, loose) = load(id, search)
   request.compute(() => {
-    page = first_page(loose, search.limit, bone => verdicts.is_candidate(built, bone))
+    sieve = Sieve(built, loose)
+    page = first_page(loose, search.limit, bone => sieve.is_candidate(bone))
     Page { items: page.items.map(bone => candidate(built, bone)), next: page.next }
   })
 }
@@ -61,7 +63,8 @@ data Exclusion is Json { bone: BoneRecord, reasons: List<Reason> }
 fn list_exclusions(_: Member, request: http.Request, id: Int, search: Search) -> http.Response {
   (built, loose) = load(id, search)
   body = request.compute(() => {
-    page = first_page(loose, search.limit, bone => not verdicts.is_candidate(built, bone))
+    sieve = Sieve(built, loose)
+    page = first_page(loose, search.limit, bone => not sieve.is_candidate(bone))
     json.encode(Page { items: page.items.map(bone => exclusion(built, bone)), next: page.next })
   })
 

@@ -1,6 +1,7 @@
 // Whether two bones could come from one animal, and whether two fragments could be one bone.
 import sql { Row }
-import ./bones { Bone, Maturity, Millimeters, Side, max_length_mm }
+import ./bones { Bone, Maturity, Millimeters, Side, TypeName, max_length_mm }
+import ./chains { Chains, Direct }
 
 pub type Ratio = Decimal(3) where 0.001 <= it <= 1000
 
@@ -8,8 +9,13 @@ pub type Ratio = Decimal(3) where 0.001 <= it <= 1000
 pub data Proportion { min: Ratio, max: Ratio } where min <= max
 pub Proportion is Row
 
-// The keys are the ids of those two types. A pair that has no proportion may have any lengths.
-pub type Proportions = Map<(Int, Int), Proportion>
+// A pair of types that has no proportion or chain may have any lengths. While chaining is off,
+// there are no chains.
+pub data Proportions {
+  direct: Direct,
+  chains: Frozen<Chains> = Frozen.of(Chains.empty()),
+  names: Map<Int, TypeName> = Map(),  // of the types that a chain may pass through
+}
 
 // A reason why one bone can't share an animal with another.
 pub type Clash = other_layer | other_maturity | too_long | too_short
@@ -20,8 +26,12 @@ pub fn has_clash(clash: Clash, proportions: Proportions, bone: Bone, other: Bone
     :other_maturity => bone.maturity != other.maturity
       and bone.maturity is not :unknown
       and other.maturity is not :unknown
-    :too_long => is_over_max(proportions, bone, other) or is_under_min(proportions, other, bone)
-    :too_short => is_under_min(proportions, bone, other) or is_over_max(proportions, other, bone)
+    :too_long => is_over_max(proportions, bone, other)
+      or is_under_min(proportions, other, bone)
+      or is_over_chain(proportions, bone, other)
+    :too_short => is_under_min(proportions, bone, other)
+      or is_over_max(proportions, other, bone)
+      or is_over_chain(proportions, other, bone)
   }
 
   match clash {
@@ -76,15 +86,25 @@ fn maturities_differ(a: Maturity, b: Maturity) -> Bool {
 fn sides_differ(a: Side, b: Side) -> Bool { a != b and a != :unknown and b != :unknown }
 
 // If `bone` is broken it was longer still, so that's no excuse. If `other` is, it may have been as
-// long as it needs to be. Ratios are compared exactly, in thousandths.
+// long as it needs to be. Ratios are compared exactly.
 fn is_too_long(proportions: Proportions, bone: Bone, other: Bone) -> Bool {
   if other.is_broken { return false }
-  if proportions.get((bone.kind.id, other.kind.id)) is some(proportion)
+  if is_too_long_directly(proportions, bone, other) { return true }
+  proportions.chains.limit(bone.kind.id, other.kind.id) is some(limit)
+    and bone.length_mm * limit.under > limit.over * other.length_mm
+}
+
+// This goes by the proportion between their own two types, and by no chain.
+pub fn is_too_long_directly(proportions: Proportions, bone: Bone, other: Bone) -> Bool {
+  claim result == (is_over_max(proportions, bone, other) or is_under_min(proportions, other, bone))
+
+  if other.is_broken { return false }
+  if proportions.direct.get((bone.kind.id, other.kind.id)) is some(proportion)
       and bone.length_mm * 1000 > proportion.max.units * other.length_mm {
     return true
   }
 
-  proportions.get((other.kind.id, bone.kind.id)) is some(inverse)
+  proportions.direct.get((other.kind.id, bone.kind.id)) is some(inverse)
     and other.length_mm * 1000 < inverse.min.units * bone.length_mm
 }
 
@@ -99,12 +119,16 @@ pub fn longest_beside(proportions: Proportions, type_id: Int, other: Bone) -> In
 
   var longest = max_length_mm
   if other.is_broken { return longest }
-  if proportions.get((type_id, other.kind.id)) is some(proportion) {
+  if proportions.direct.get((type_id, other.kind.id)) is some(proportion) {
     longest = min(longest, proportion.max.units * other.length_mm / 1000)
   }
 
-  if proportions.get((other.kind.id, type_id)) is some(inverse) {
+  if proportions.direct.get((other.kind.id, type_id)) is some(inverse) {
     longest = min(longest, other.length_mm * 1000 / inverse.min.units)
+  }
+
+  if proportions.chains.limit(type_id, other.kind.id) is some(limit) {
+    longest = min(longest, limit.over * other.length_mm / limit.under)
   }
 
   longest
@@ -120,12 +144,17 @@ pub fn shortest_beside(proportions: Proportions, type_id: Int, other: Bone) -> I
   }
 
   var shortest = 1
-  if proportions.get((type_id, other.kind.id)) is some(proportion) {
+  if proportions.direct.get((type_id, other.kind.id)) is some(proportion) {
     shortest = max(shortest, (proportion.min.units * other.length_mm).ceil_div(1000))
   }
 
-  if proportions.get((other.kind.id, type_id)) is some(inverse) {
+  if proportions.direct.get((other.kind.id, type_id)) is some(inverse) {
     shortest = max(shortest, (other.length_mm * 1000).ceil_div(inverse.max.units))
+  }
+
+  if proportions.chains.limit(other.kind.id, type_id) is some(limit) {
+    if limit.over == 0 { return max_length_mm + 1 }
+    shortest = max(shortest, (other.length_mm * limit.under).ceil_div(limit.over))
   }
 
   shortest
@@ -134,17 +163,24 @@ pub fn shortest_beside(proportions: Proportions, type_id: Int, other: Bone) -> I
 // ## What's claimed
 
 spec fn are_in_proportion(proportions: Proportions, a: Bone, b: Bone) -> Bool {
-  not is_under_min(proportions, a, b) and not is_over_max(proportions, a, b)
+  not is_under_min(proportions, a, b)
+    and not is_over_max(proportions, a, b)
+    and not is_over_chain(proportions, a, b)
 }
 
 spec fn is_under_min(proportions: Proportions, a: Bone, b: Bone) -> Bool {
-  proportion = proportions.get((a.kind.id, b.kind.id)) else return false
+  proportion = proportions.direct.get((a.kind.id, b.kind.id)) else return false
   not a.is_broken and 1000 * a.length_mm < proportion.min.units * b.length_mm
 }
 
 spec fn is_over_max(proportions: Proportions, a: Bone, b: Bone) -> Bool {
-  proportion = proportions.get((a.kind.id, b.kind.id)) else return false
+  proportion = proportions.direct.get((a.kind.id, b.kind.id)) else return false
   not b.is_broken and 1000 * a.length_mm > proportion.max.units * b.length_mm
+}
+
+spec fn is_over_chain(proportions: Proportions, a: Bone, b: Bone) -> Bool {
+  limit = proportions.chains.limit(a.kind.id, b.kind.id) else return false
+  not b.is_broken and limit.under * a.length_mm > limit.over * b.length_mm
 }
 
 // Two bones that belonged together still do after one is broken, however little is left of it.

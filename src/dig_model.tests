@@ -1,7 +1,7 @@
 // A plain model of what the server keeps, and how it answers a write. It makes each write on a
 // copy, and keeps that only if every skeleton is still one animal.
 import ./bones { Bone, BoneType, Side }
-import ./model { Tenths }
+import ./model { Tenths, is_between }
 import ./samples
 import ./views { BoneRecord }
 
@@ -122,10 +122,6 @@ fn Dig.has_bones_of(self, name: Str) -> Bool { @records.any((_, record) => recor
 fn Dig.makes_sense(self, record: BoneRecord) -> Bool {
   kind = @kinds.get(record.kind) else return false
   if kind.is_paired { record.side is not :midline } else { record.side is :midline }
-}
-
-fn is_between(proportion: Tenths, a: Str, b: Str) -> Bool {
-  (proportion.kind == a and proportion.to == b) or (proportion.kind == b and proportion.to == a)
 }
 
 // ## Reading it

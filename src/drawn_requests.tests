@@ -181,7 +181,7 @@ data ShownGap {
 ShownGap is Json { kind as "type" }
 data ShownSkeleton is Json { elements: List<ShownElement>, gaps: List<ShownGap> }
 data ShownCandidate is Json { bone: BoneRecord, has_empty_place: Bool, could_join: List<Text> }
-data ShownReason is Json { code: Text, message: Text, bones: List<Text> }
+data ShownReason is Json { code: Text, message: Text, bones: List<Text>, through: List<Text>? }
 data ShownExclusion is Json { bone: BoneRecord, reasons: List<ShownReason> }
 data ShownCitation is Json { animals: Int, bones: List<Text> }
 data ShownMinimum is Json { animals: Int, evidence: List<ShownCitation> }
@@ -269,7 +269,7 @@ fn compare_searches(lead: TestClient, dig: Dig, id: Int, kind: Text?) {
 fn expect_true_reasons(dig: Dig, label: Str, reasons: [ShownReason]) {
   for reason in reasons {
     cited = reason.bones.map(other => dig.bone(other))
-    said = Said { code: reason.code, message: reason.message, cited }
+    said = Said { code: reason.code, message: reason.message, cited, through: reason.through }
     wording.expect_true_reason(dig.proportions, dig.bone(label), said)
   }
 }

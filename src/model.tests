@@ -44,6 +44,55 @@ pub fn is_in_proportion(proportions: [Tenths], parts: [List<Bone>]) -> Bool {
   })))
 }
 
+// ## Chains
+
+// Every chain from the first of `so_far` to `to` that repeats no type on the way, with both ends.
+pub fn chains(proportions: [Tenths], so_far: List<Text>, to: Str) -> List<List<Text>> {
+  last = so_far[so_far.size - 1]
+  var found = List<List<Text>>()
+  for each in proportions {
+    if each.kind != last and each.to != last { continue }
+    next = if each.kind == last { each.to } else { each.kind }
+    if next == to {
+      found.push(so_far + [next])
+    } else if not so_far.has(next) {
+      found.append(chains(proportions, so_far + [next], to))
+    }
+  }
+
+  found
+}
+
+pub fn is_between(proportion: Tenths, a: Str, b: Str) -> Bool {
+  (proportion.kind == a and proportion.to == b) or (proportion.kind == b and proportion.to == a)
+}
+
+// Whether a chain rules out a length of `first` for its first type, as too long for one of `last`
+// for its last. It's false if that isn't a chain.
+pub fn exceeds(proportions: [Tenths], chain: [Text], first: Int, last: Int) -> Bool {
+  var actual = first, allowed = last
+  for at in 1..chain.size {
+    step =
+      proportions.first_where(each => is_between(each, chain[at - 1], chain[at])) else return false
+    is_as_given = step.kind == chain[at - 1]
+    actual *= if is_as_given { 10 } else { step.low }
+    allowed *= if is_as_given { step.high } else { 10 }
+  }
+
+  actual > allowed
+}
+
+pub fn meets_every_chain(proportions: [Tenths], parts: [List<Bone>]) -> Bool {
+  all = parts.flat_map(pieces => copy pieces)
+  all.all(a => all.all(b => {
+    if b.is_broken or a.label == b.label { return true }
+    ways = chains(proportions, [a.kind.name], b.kind.name)
+    not ways.any(chain => exceeds(proportions, chain, a.length_mm, b.length_mm))
+  }))
+}
+
+// ## The minimum
+
 // Tries every way to share the bones out, joining fragments or not, and ignores proportions.
 pub fn can_share_out(bones: [Bone], herd: List<List<List<Bone>>>) -> Bool {
   bone = bones.first() else return true

@@ -36,7 +36,7 @@ data ProportionRow is Row { type_id: Int, other_id: Int, proportion: Proportion 
 
 pub fn proportions(edit tx: Tx) -> Proportions {
   rows = tx.all<ProportionRow>("select * from {access.proportions()}")
-  Map.of(rows, each => ((each.type_id, each.other_id), each.proportion))
+  Proportions { direct: Map.of(rows, each => ((each.type_id, each.other_id), each.proportion)) }
 }
 
 pub fn all_types(edit tx: Tx) -> List<BoneType> {
@@ -88,7 +88,7 @@ pub fn recheck_types(edit tx: Tx, type_ids: [Int]) {
   if ids.is_empty() { return }
 
   var known = proportions(edit tx)
-  known.retain(((kind, other), _) => type_ids.has(kind) and type_ids.has(other))
+  known.direct.retain(((kind, other), _) => type_ids.has(kind) and type_ids.has(other))
   for id in ids {
     rows = held_by(edit tx, id).filter(row => type_ids.has(row.bone.kind.id))
     _ = assemble(id, rows, copy known)

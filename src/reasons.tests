@@ -1,5 +1,5 @@
 import ./bones { Side }
-import ./compatibility { Proportion, Ratio }
+import ./compatibility { Proportion }
 import ./model { Tenths }
 import ./samples { Find, cervical, femur, humerus, rib, whole }
 import ./wording { Said }
@@ -23,7 +23,10 @@ test "a reader who does the division that a reason describes finds it out of ran
   kinds = [femur(), humerus()]
   (kind, to) = (kinds[each(0, 1)], kinds[each(0, 1)])
   range = Proportion { min: each(0.5, 0.9), max: each(1.1, 3) }
-  proportions = Map.of_pairs([(each((kind.id, to.id), (to.id, kind.id)), range)])
+  proportions = Proportions {
+    direct: Map.of_pairs([(each((kind.id, to.id), (to.id, kind.id)), range)]),
+  }
+
   for length_mm in 100..4000 by 5 {
     bone = whole("A", kind, :left, length_mm)
     said = message_for(proportions, bone, whole("B", to, :right, 1000)) else continue
@@ -47,22 +50,28 @@ const tenths: List<Tenths> = [
   Tenths { kind: "rib", to: "femur", low: 10, high: 13 },
 ]
 
-fn empty_skeleton() -> Skeleton {
-  ids = Map.of([femur(), humerus(), cervical(), rib()], kind => (copy kind.name, kind.id))
-  tenth: Ratio = 0.1
-  Skeleton(Map.of(tenths, each => {
-    ((ids[each.kind], ids[each.to]), Proportion { min: tenth * each.low, max: tenth * each.high })
-  }))
+// Returns one with chaining off or on, and its proportions.
+fn empty_skeleton() -> (Skeleton, List<Tenths>) {
+  is_chaining = each(false, true)
+  var rules = copy tenths
+
+  // This makes a loop, so that two types have several chains.
+  if is_chaining {
+    rules.push(Tenths { kind: "rib", to: "humerus", low: 10, high: 14 })
+  }
+
+  (Skeleton(samples.proportions_of(rules, is_chaining)), rules)
 }
 
-fn expect_true_reasons(built: Skeleton, bone: Bone, place: Place) {
+fn expect_true_reasons(rules: [Tenths], built: Skeleton, bone: Bone, place: Place) {
   held = built.elements.flat_map(element => copy element.pieces)
   for reason in explain(built.proportions, bone, verdicts.objections(built, bone, place)) {
     cited = held.filter(other => reason.bones.has(other.label))
-    wording.expect_true_reason(tenths, bone, Said {
+    wording.expect_true_reason(rules, bone, Said {
       code: reason.code,
       message: reason.message,
       cited,
+      through: reason.through.map(names => names.map(name => "{name}")),
     })
   }
 }
@@ -75,18 +84,38 @@ test "a reason about length is true of each bone that it cites, whichever two ar
     whole(label, kind, side, each(800, 1000, 1100))
   })
 
-  var built = empty_skeleton()
+  (empty, rules) = empty_skeleton()
+  var built = empty
   if built.add(bones[0], :empty) and built.add(bones[1], :empty) {
-    expect_true_reasons(built, bones[2], :empty)
+    expect_true_reasons(rules, built, bones[2], :empty)
   }
 }
 
 test "every reason is true of each bone that it cites" (finds: List<Find>) {
   bones = samples.bones_of(finds.first_items(20))
-  var built = empty_skeleton()
+  (empty, rules) = empty_skeleton()
+  var built = empty
   for bone in bones {
-    expect_true_reasons(built, bone, :empty)
-    for at in 0..built.elements.size { expect_true_reasons(built, bone, :joining(at)) }
+    expect_true_reasons(rules, built, bone, :empty)
+    for at in 0..built.elements.size { expect_true_reasons(rules, built, bone, :joining(at)) }
     _ = built.add(bone, verdicts.places(built, bone).last() else :empty)
   }
+}
+
+test "a reason has a chain unless the direct proportion rules out every bone that it cites" {
+  loose = [
+    Tenths { kind: "humerus", to: "femur", low: 7, high: 9 },
+    Tenths { kind: "rib", to: "femur", low: 9, high: 10 },
+    Tenths { kind: "humerus", to: "rib", low: 5, high: 20 },
+  ]
+  var built = Skeleton(samples.proportions_of(loose, is_chaining: true))
+  expect built.add(whole("H1", humerus(), :left, 1000), :empty)
+  expect built.add(whole("H2", humerus(), :right, 900), :empty)
+
+  length_mm = each(449, 450, 499, 500)
+  bone = whole("R", rib(), :left, length_mm)
+  [reason] = explain(built.proportions, bone, verdicts.exclusions(built, bone))
+    else panic("they're one group")
+  expect reason.bones == ["H1", "H2"]
+  expect if length_mm == 449 { reason.through is none } else { reason.through is some(["femur"]) }
 }

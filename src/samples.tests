@@ -1,6 +1,8 @@
 // Bones for the tests of the rules.
 import ./bones { Bone, BoneType, Maturity, Side }
-import ./compatibility { Proportion, Proportions }
+import ./chains { Chains }
+import ./compatibility { Proportion, Proportions, Ratio }
+import ./model { Tenths }
 
 pub fn femur() -> BoneType { BoneType { id: 1, name: "femur", is_paired: true, count: 1 } }
 
@@ -16,10 +18,28 @@ pub fn rib() -> BoneType { BoneType { id: 4, name: "rib", is_paired: true, count
 
 // A humerus is 0.7 to 0.9 of a femur, and the two femora are within a tenth of each other.
 pub fn proportions() -> Proportions {
-  Map.of_pairs([
+  direct = Map.of_pairs([
     ((humerus().id, femur().id), Proportion { min: 0.7, max: 0.9 }),
     ((femur().id, femur().id), Proportion { min: 0.9, max: 1.1 }),
   ])
+
+  Proportions { direct }
+}
+
+pub fn proportions_of(tenths: [Tenths], is_chaining: Bool) -> Proportions {
+  kinds = [femur(), humerus(), cervical(), rib()]
+  ids = Map.of(kinds, kind => (copy kind.name, kind.id))
+  tenth: Ratio = 0.1
+  direct = Map.of(tenths, each => {
+    ((ids[each.kind], ids[each.to]), Proportion { min: tenth * each.low, max: tenth * each.high })
+  })
+
+  if not is_chaining { return Proportions { direct } }
+  Proportions {
+    chains: Frozen.of(Chains.find(direct, Set.of(ids.values()))),
+    direct,
+    names: Map.of(kinds, kind => (kind.id, copy kind.name)),
+  }
 }
 
 pub fn whole(

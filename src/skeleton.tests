@@ -46,7 +46,8 @@ test "a bone is accepted exactly where the model allows it" (finds: List<Find>) 
     Tenths { kind: "femur", to: "femur", low: 9, high: 11 },
   ]
 
-  var skeleton = Skeleton(proportions()), parts = List<List<Bone>>()
+  is_chaining = each(false, true)
+  var skeleton = Skeleton(samples.proportions_of(tenths, is_chaining)), parts = List<List<Bone>>()
   for bone in bones_of(finds) {
     // Try to join each element, and then an empty place.
     for at in 0..=parts.size {
@@ -54,7 +55,9 @@ test "a bone is accepted exactly where the model allows it" (finds: List<Find>) 
       var grown = copy parts
       if is_joining { grown[at].push(bone) } else { grown.push([bone]) }
 
-      is_allowed = model.is_one_animal(grown) and model.is_in_proportion(tenths, grown)
+      is_allowed = model.is_one_animal(grown)
+        and model.is_in_proportion(tenths, grown)
+        and (not is_chaining or model.meets_every_chain(tenths, grown))
       expect skeleton.add(bone, if is_joining { :joining(at) } else { :empty }) == is_allowed
       if is_allowed {
         parts = grown

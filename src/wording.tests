@@ -6,12 +6,13 @@ import ./model { Tenths }
 
 // ## Reasons
 
-pub data Said { code: Text, message: Text, cited: List<Bone> }
+pub data Said { code: Text, message: Text, cited: List<Bone>, through: List<Text>? }
 
 // A reason names one bone as an example. The rest of it has to be true of all that it cites.
 pub fn expect_true_reason(proportions: [Tenths], bone: Bone, said: Said) {
   truths = said.cited.filter_map(named => true_reason(proportions, bone, named, said))
   expect truths.has(said.message)
+  expect said.through is none or said.code.starts_with("too_")
 }
 
 // Returns what a reason with that code may say of `named`, unless it's false of a bone that's
@@ -41,19 +42,56 @@ fn true_reason(proportions: [Tenths], bone: Bone, named: Bone, said: Said) -> Te
     )
     else => {
       fault = try said.code.strip_prefix("too_")
-      rule = try proportions.first_where(
-        each => cited.all(other => fault_by(each, bone, other) == fault)
-      )
-      both_ways = if rule.kind == rule.to { ", taken both ways round," } else { "" }
+      direct = proportions.filter(each => cited.all(other => fault_by(each, bone, other) == fault))
+      rules = if direct.is_empty() {
+        try chain_of(proportions, bone, fault, said)
+      } else {
+        copy direct
+      }
+
       (
-        true,
-        "At {length(bone)}, it's too {fault} for {named.label}, at {length(named)}. The length of "
-          + "{rule.kind} over {rule.to}{both_ways} has to be {F64(rule.low) / 10} to {F64(rule.high) / 10}.",
+        direct.is_empty() == (said.through is not none),
+        "At {length(bone)}, it's too {fault} for {named.label}, at {length(named)}. "
+          + rules.map(describe).join(" "),
       )
     }
   }
 
   if is_true { sentence } else { none }
+}
+
+// Returns the proportions on the chain that a reason gives, if it repeats no type, and rules out
+// every bone that's cited.
+fn chain_of(proportions: [Tenths], bone: Bone, fault: Str, said: Said) -> List<Tenths>? {
+  through = try said.through
+  ends: List<Text> = [bone.kind.name, said.cited[0].kind.name]
+  if Set.of(through).size < through.size or ends.any(end => through.has(end)) { return none }
+
+  chain = [ends[0]] + through + [ends[1]]
+  for other in said.cited {
+    is_ruled_out = if fault == "long" {
+      not other.is_broken and model.exceeds(proportions, chain, bone.length_mm, other.length_mm)
+    } else {
+      not bone.is_broken
+        and model.exceeds(proportions, chain.reversed(), other.length_mm, bone.length_mm)
+    }
+
+    if other.kind.name != ends[1] or not is_ruled_out { return none }
+  }
+
+  var rules = List<Tenths>()
+  for at in 1..chain.size {
+    rules.push_unique(
+      try proportions.first_where(each => model.is_between(each, chain[at - 1], chain[at]))
+    )
+  }
+
+  rules
+}
+
+fn describe(rule: Tenths) -> Text {
+  both_ways = if rule.kind == rule.to { ", taken both ways round," } else { "" }
+  "The length of {rule.kind} over {rule.to}{both_ways} has to be {F64(rule.low) / 10} to {F64(rule.high) / 10}."
 }
 
 // Says whether this one proportion makes the bone too "short" or too "long" for the other.

@@ -1,6 +1,6 @@
 // A slow, plain account of what one animal can be, from SPEC.md and NOTES.md. It calls none of the
 // program's rules.
-import ./bones { Bone, Maturity, Side }
+import ./bones { Bone, BoneType, Maturity, Side }
 
 // Each inner list is the pieces of one bone.
 pub fn is_one_animal(parts: [List<Bone>]) -> Bool {
@@ -89,6 +89,49 @@ pub fn meets_every_chain(proportions: [Tenths], parts: [List<Bone>]) -> Bool {
     ways = chains(proportions, [a.kind.name], b.kind.name)
     not ways.any(chain => exceeds(proportions, chain, a.length_mm, b.length_mm))
   }))
+}
+
+// Whether some lengths for the missing and broken bones meet all of the proportions at once. It
+// follows no chains. It starts each bone as short as it can be, and lengthens any that's too short
+// for another, until none is or that's a whole one. The proportions mustn't contradict each other.
+pub fn could_be_completed(proportions: [Tenths], kinds: [BoneType], parts: [List<Bone>]) -> Bool {
+  var animal = parts.map(pieces => Guess {
+    kind: pieces[0].kind.name,
+    over: pieces.map(piece => piece.length_mm).max() else panic("a bone has a piece"),
+    is_fixed: not pieces[0].is_broken,
+  })
+  for kind in kinds {
+    while animal.count(each => each.kind == kind.name) < kind.count * if kind.is_paired { 2 } else { 1 } {
+      animal.push(Guess { kind: kind.name, over: 0, is_fixed: false })
+    }
+  }
+
+  while first_too_short(proportions, animal) is some((at, over, under)) {
+    if animal[at].is_fixed { return false }
+    animal[at].over = over / over.gcd(under)
+    animal[at].under = under / over.gcd(under)
+  }
+
+  true
+}
+
+// Its length is `over` / `under`.
+data Guess { kind: Text, over: Int, under: Int = 1, is_fixed: Bool }
+
+// Returns its position, and the length that it needs.
+fn first_too_short(proportions: [Tenths], animal: [Guess]) -> (Int, Int, Int)? {
+  for rule in proportions {
+    for i, a in animal {
+      for j, b in animal {
+        if a.kind != rule.kind or b.kind != rule.to { continue }
+        (x, y) = (a.over * b.under, b.over * a.under)
+        if 10 * x < rule.low * y { return (i, rule.low * b.over, 10 * b.under) }
+        if 10 * x > rule.high * y { return (j, 10 * a.over, rule.high * a.under) }
+      }
+    }
+  }
+
+  none
 }
 
 // ## The minimum

@@ -1,3 +1,6 @@
+import random { Rng }
+import ./chains
+import ./lengths { Lengths }
 import ./model { Tenths }
 import ./samples { Find, bones_of, broken, cervical, femur, humerus, proportions, whole }
 
@@ -66,5 +69,50 @@ test "a bone is accepted exactly where the model allows it" (finds: List<Find>) 
     }
 
     expect skeleton.elements.map(element => copy element.pieces) == parts
+  }
+}
+
+// Draws some proportions that don't contradict each other.
+fn draw_tenths(edit rng: Rng, kinds: [BoneType]) -> List<Tenths> {
+  var tenths = List<Tenths>()
+  for _ in 0..6 {
+    (kind, to, low) = (kinds[rng.below(4)].name, kinds[rng.below(4)].name, 7 + rng.below(5))
+    new = Tenths { kind, to, low, high: low + rng.below(4) }
+    if tenths.any(each => model.is_between(each, kind, to)) { continue }
+    if kind == to and not (new.low < 10 < new.high) { continue }
+    direct = samples.proportions_of(tenths + [new], is_chaining: false).direct
+    if chains.contradiction(direct) is none { tenths.push(new) }
+  }
+
+  tenths
+}
+
+test "with chaining, a bone fits its gap's lengths and the skeleton just if that could be completed" (
+  seed: u64,
+) {
+  var rng = random.new(seed)
+  kinds = [femur(), humerus(), cervical(), samples.rib()]
+  tenths = draw_tenths(edit rng, kinds)
+  var skeleton = Skeleton(samples.proportions_of(tenths, is_chaining: true))
+  var parts = List<List<Bone>>()
+  for at in 0..30 {
+    kind = kinds[rng.below(4)]
+    if skeleton.room(kind, none) == 0 { continue }
+
+    // Most lengths are at the ends of the gap's, or just past them.
+    Lengths { least, greatest } = Lengths.of(skeleton, kind.id)
+    tried = [least - 1, least, greatest, greatest + 1, 500 + 10 * rng.below(100)].filter(
+      each => 1 <= each <= 20_000
+    )
+    length_mm = tried[rng.below(tried.size)]
+    bone = Bone {
+      ..whole("B{at}", kind, if kind.is_paired { :unknown } else { :midline }, length_mm),
+      is_broken: rng.below(3) == 0,
+    }
+
+    is_allowed = model.could_be_completed(tenths, kinds, parts + [[bone]])
+    expect is_allowed == (length_mm <= greatest and (bone.is_broken or length_mm >= least))
+    expect skeleton.add(bone, :empty) == is_allowed
+    if is_allowed { parts.push([bone]) }
   }
 }

@@ -117,6 +117,15 @@ pub fn proportions_for_lead(_: Lead) -> sql.Writable<ProportionTable, sql.Everyo
   ProportionTable.rows()
 }
 
+pub type ChainingTable {}
+ChainingTable is tables.Shared { name = "chaining" }
+
+pub fn chaining() -> sql.Rows<ChainingTable> { ChainingTable.rows().read_only() }
+
+pub fn chaining_for_lead(_: Lead) -> sql.Writable<ChainingTable, sql.Everyone> {
+  ChainingTable.rows()
+}
+
 pub type Skeletons {}
 Skeletons is tables.Shared { name = "skeleton" }
 

@@ -21,6 +21,8 @@ pub fn add_routes(edit router: http.Router<Text>) {
   router.read("GET /proportions", list_proportions)
   router.change("PUT /proportions/:name/:to", set_proportion)
   router.change("DELETE /proportions/:name/:to", delete_proportion)
+  router.query("GET /chaining", show_chaining)
+  router.change("PUT /chaining", set_chaining)
 }
 
 // ## Bone types
@@ -113,7 +115,11 @@ fn set_proportion(lead: Lead, edit tx: Tx, name: Str, to: Str, new: NewProportio
     fail error.conflict("there can be at most {max_proportions} proportions", code: "full")
   }
 
-  quarry.recheck_types(edit tx, [kind.id, other.id])
+  if quarry.is_chaining(edit tx) {
+    quarry.recheck_chains(edit tx)
+  } else {
+    quarry.recheck_types(edit tx, [kind.id, other.id])
+  }
 }
 
 fn delete_proportion(lead: Lead, edit tx: Tx, name: Str, to: Str) {
@@ -123,4 +129,18 @@ fn delete_proportion(lead: Lead, edit tx: Tx, name: Str, to: Str) {
     delete from {access.proportions_for_lead(lead)}
     where (type_id, other_id) in (({kind.id}, {other.id}), ({other.id}, {kind.id}))
     """)
+}
+
+// ## Chaining
+
+data Chaining is Json { is_on: Bool }
+
+fn show_chaining(_: Member, edit tx: Tx) -> Chaining {
+  Chaining { is_on: quarry.is_chaining(edit tx) }
+}
+
+fn set_chaining(lead: Lead, edit tx: Tx, wanted: Chaining) {
+  if quarry.is_chaining(edit tx) == wanted.is_on { return }
+  tx.execute("update {access.chaining_for_lead(lead)} set is_on = {wanted.is_on} where id = 1")
+  if wanted.is_on { quarry.recheck_chains(edit tx) }
 }

@@ -200,6 +200,14 @@ pub Migrations is db.Schema {
         """,
     ),
     db_rules.on_update("closing_is_for_good", "account", "new.is_closed or not old.is_closed"),
+    // It has one row. An older build would ignore it, and assign bones that a chain rules out.
+    db.step(
+      "create_chaining",
+      """
+        create table chaining (id integer primary key check (id = 1), is_on boolean not null);
+        insert into chaining values (1, false)
+        """,
+    ).block_rollback(),
   ]
 }
 

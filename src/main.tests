@@ -1040,6 +1040,133 @@ test "a gap's length is left out if it rules out nothing, and is 20001 or 0 if i
   })
 }
 
+// ## Chaining
+
+fn set_chaining(is_on: Bool, by: TestClient = lead()) -> Reply {
+  by.put("/chaining", json.object().put("is_on", is_on).finish())
+}
+
+// Starts the server with five limb bones. Proportions tie the ulna to the humerus, that to the
+// femur, and that to the tibia.
+fn with_chain(is_on: Bool, scene: fn()) {
+  with_server(() => {
+    for name in ["femur", "humerus", "scapula", "tibia", "ulna"] {
+      expect set_type(name, true, 1).status() == 204
+    }
+
+    expect set_proportion("humerus/femur", "0.7", "0.9").status() == 204
+    expect set_proportion("tibia/femur", "0.55", "0.65").status() == 204
+    expect set_proportion("ulna/humerus", "0.6", "0.7").status() == 204
+    if is_on { expect set_chaining(true).status() == 204 }
+    scene()
+  })
+}
+
+// Records whole left bones of a type, labeled by its initial and a number from 1.
+fn record_left(kind: Str, lengths: [Int]) {
+  for at, length_mm in lengths {
+    record(lead(), [bone_json("{kind[..1].upper_ascii()}{at + 1}", kind, "left", length_mm)])
+  }
+}
+
+// Expects the reason at `path` to cite one bone, by a chain. `through` is JSON.
+fn expect_chained(reply: Reply, path: Str, code: Str, cited: Str, through: Str) {
+  expect reply.text_at("{path}.code") == code
+  expect reply.json_at("{path}.bones") == "[\"{cited}\"]"
+  expect reply.json_at("{path}.through") == through
+}
+
+fn expect_misfit(reply: Reply, bone: Str, code: Str, cited: Str, through: Str) {
+  expect is_conflict(reply, "does_not_fit") and reply.text_at("bone") == bone
+  expect reply.int_at("reasons.size") == 1
+  expect_chained(reply, "reasons.0", code, cited, through)
+}
+
+test "chaining starts off, and once a lead turns it on, a tibia has to suit a humerus" {
+  with_chain(false, () => {
+    ann = add_excavator("ann")
+    record_left("humerus", [1260])
+    record_left("tibia", [769, 770, 1170, 1171])
+    record(ann, [
+      bone_json("T5", "tibia", "left", 300, is_broken: true),
+      bone_json("T6", "tibia", "left", 1171, is_broken: true),
+    ])
+
+    skeleton = propose(ann, "A", ["H1"])
+    expect set_chaining(true, by: ann).status() == 403
+    expect lead().put("/chaining", `{}`).text_at("field") == "is_on"
+    expect ann.get("/chaining").body == `{"is_on":false}`
+    expect labels_in(ann.get("{skeleton}/candidates")) == ["T1", "T2", "T3", "T4", "T5", "T6"]
+    expect ann.get("/minimum").int_at("animals") == 5
+
+    for _ in 0..2 { expect set_chaining(true).status() == 204 }
+    start([])
+    expect ann.get("/chaining").body == `{"is_on":true}`
+    expect labels_in(ann.get("{skeleton}/candidates")) == ["T2", "T3", "T5"]
+    expect ann.get("/minimum").int_at("animals") == 5
+
+    excluded = ann.get("{skeleton}/exclusions")
+    expect labels_in(excluded) == ["T1", "T4", "T6"]
+    for at, (fault, length) in [
+      ("short", "769 mm"),
+      ("long", "1171 mm"),
+      ("long", "1171 mm or more"),
+    ] {
+      expect_chained(excluded, "items.{at}.reasons.0", "too_{fault}", "H1", `["femur"]`)
+      expect excluded.text_at("items.{at}.reasons.0.message")
+        == "At {length}, it's too {fault} for H1, at 1260 mm. "
+          + "The length of tibia over femur has to be 0.55 to 0.65. "
+          + "The length of humerus over femur has to be 0.7 to 0.9."
+    }
+  })
+}
+
+test "chaining can't be turned on while a skeleton breaks a chain" {
+  with_chain(false, () => {
+    record_left("humerus", [1700, 1260, 1700])
+    record_left("tibia", [500, 770, 500])
+    _ = propose(lead(), "Fits", ["H2", "T2"])
+    skeleton = propose(lead(), "A", ["H1", "T1"])
+    later = propose(lead(), "B", ["T3", "H3"])
+
+    refusal = set_chaining(true)
+    expect refusal.int_at("skeleton") == 2
+    expect_misfit(refusal, "T1", "too_short", "H1", `["femur"]`)
+    expect lead().get("/chaining").body == `{"is_on":false}`
+    expect lead().get(skeleton).int_at("elements.size") == 2
+
+    expect lead().delete("{skeleton}/bones/T1").status() == 204
+    expect_misfit(set_chaining(true), "H3", "too_long", "T3", `["femur"]`)
+    expect lead().delete(later).status() == 204
+    expect set_chaining(true).status() == 204
+  })
+}
+
+fn expect_contradiction(reply: Reply) {
+  expect is_conflict(reply, "contradictory_proportions")
+  expect json.decode<List<Text>>(reply.json_at("types")).sorted() == ["femur", "humerus", "ulna"]
+}
+
+test "proportions may only contradict each other while chaining is off" {
+  with_chain(true, () => {
+    expect_contradiction(set_proportion("ulna/femur", "0.631", "0.8"))
+    expect lead().get("/proportions").int_at("items.size") == 3
+    expect set_proportion("ulna/femur", "0.63", "0.8").status() == 204
+
+    // A contradiction comes before a skeleton that wouldn't fit.
+    record_left("femur", [1000])
+    record_left("ulna", [630])
+    skeleton = propose(lead(), "A", ["F1", "U1"])
+    expect_contradiction(set_proportion("ulna/femur", "0.631", "0.8"))
+    expect lead().delete(skeleton).status() == 204
+
+    expect set_chaining(false).status() == 204
+    expect set_proportion("ulna/femur", "0.631", "0.8").status() == 204
+    expect_contradiction(set_chaining(true))
+    expect lead().get("/chaining").body == `{"is_on":false}`
+  })
+}
+
 // ## Against a model
 
 test "the server answers drawn requests as a plain model of the dig does" (seed: u64) {
@@ -1088,8 +1215,9 @@ fn set_up_excavator(name: Str) -> Customer {
       ([excavator], "select account::text from account"),
       ([excavator], "select bone_type::text from bone_type"),
       ([excavator], "select proportion::text from proportion"),
+      ([excavator], "select chaining::text from chaining"),
     ],
-    refused: [(excavator, "DELETE /bones/:label")],
+    refused: [(excavator, "DELETE /bones/:label"), (excavator, "PUT /chaining")],
     staff: [lead()],
     staff_only: ["/accounts/*", "/bone-types/:name", "/proportions/:name/:to"],
   }

@@ -100,8 +100,10 @@ pub fn could_be_completed(proportions: [Tenths], kinds: [BoneType], parts: [List
     over: pieces.map(piece => piece.length_mm).max() else panic("a bone has a piece"),
     is_fixed: not pieces[0].is_broken,
   })
+
   for kind in kinds {
-    while animal.count(each => each.kind == kind.name) < kind.count * if kind.is_paired { 2 } else { 1 } {
+    while animal.count(each => each.kind == kind.name)
+        < kind.count * if kind.is_paired { 2 } else { 1 } {
       animal.push(Guess { kind: kind.name, over: 0, is_fixed: false })
     }
   }

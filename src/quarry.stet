@@ -3,7 +3,8 @@ import error
 import sql { Row }
 import server/db { Tx }
 import ./access
-import ./bones { Bone, BoneType }
+import ./bones { Bone, BoneType, TypeName }
+import ./chains { Chains }
 import ./compatibility { Proportion, Proportions }
 import ./reasons
 import ./skeleton { Place, Skeleton }
@@ -32,19 +33,52 @@ pub fn find_bone(edit tx: Tx, label: Str) -> Stored? {
   tx.one<Stored>("select * from {all_bones()} where label = {label}")
 }
 
-data ProportionRow is Row { type_id: Int, other_id: Int, proportion: Proportion }
-
-pub fn proportions(edit tx: Tx) -> Proportions {
-  rows = tx.all<ProportionRow>("select * from {access.proportions()}")
-  Proportions { direct: Map.of(rows, each => ((each.type_id, each.other_id), each.proportion)) }
-}
-
 pub fn all_types(edit tx: Tx) -> List<BoneType> {
   tx.all<BoneType>("select * from {access.bone_types()} order by name")
 }
 
-pub fn load_skeleton(edit tx: Tx, id: Int, take known: Proportions) -> Skeleton {
-  assemble(id, held_by(edit tx, id), known)
+pub fn is_chaining(edit tx: Tx) -> Bool {
+  tx.one<Bool>("select is_on from {access.chaining()}") else panic("a migration added its row")
+}
+
+data ProportionRow is Row { type_id: Int, other_id: Int, proportion: Proportion }
+
+// These have no chains until they're passed to `chained`.
+fn proportions(edit tx: Tx) -> Proportions {
+  rows = tx.all<ProportionRow>("select * from {access.proportions()}")
+  Proportions {
+    direct: Map.of(rows, each => ((each.type_id, each.other_id), each.proportion)),
+    names: Map.of(all_types(edit tx), kind => (kind.id, copy kind.name)),
+  }
+}
+
+// Adds the chains for any two bones of which at least one is of these types.
+fn chained(take known: Proportions, type_ids: [Int]) -> Proportions {
+  Proportions {
+    chains: Frozen.of(Chains.find(known.direct, Set.of(type_ids))),
+    direct: known.direct,
+    names: known.names,
+  }
+}
+
+// All that it takes to build a skeleton, so that a route can do that after its transaction.
+pub type StoredSkeleton { id: Int, rows: List<Stored>, known: Proportions, is_chaining: Bool }
+
+pub fn read_skeleton(edit tx: Tx, id: Int) -> StoredSkeleton {
+  StoredSkeleton {
+    id,
+    rows: held_by(edit tx, id),
+    known: proportions(edit tx),
+    is_chaining: is_chaining(edit tx),
+  }
+}
+
+// The result can judge one more bone of any type. In a full quarry, its chains may take seconds.
+pub fn StoredSkeleton.build(self) -> Skeleton { @build_for(@rows.map(each => each.bone.kind.id)) }
+
+// The result can only judge bones of these types.
+pub fn StoredSkeleton.build_for(self, type_ids: [Int]) -> Skeleton {
+  assemble(@id, @rows, if @is_chaining { chained(@known, type_ids) } else { @known })
 }
 
 fn held_by(edit tx: Tx, id: Int) -> List<Stored> {
@@ -71,15 +105,17 @@ pub fn add_or_refuse(edit built: Skeleton, id: Int, bone: Bone, place: Place) {
 // Call this after correcting a bone of skeleton `id`. It fails with 409, and so undoes the write,
 // if the bone no longer fits. That bone is added last, so that the reasons are about it.
 pub fn recheck_bone(edit tx: Tx, id: Int, label: Str) {
-  var rows = held_by(edit tx, id)
-  at = rows.find_where(row => row.bone.label == label) else panic("the skeleton holds the bone")
-  element = rows[at].element
-  rows.sort_by(row => (row.element == element, row.bone.label == label))
-  _ = assemble(id, rows, proportions(edit tx))
+  var stored = read_skeleton(edit tx, id)
+  corrected = stored.rows.first_where(row => row.bone.label == label)
+    else panic("the skeleton holds the bone")
+  (element, type_id) = (corrected.element, corrected.bone.kind.id)
+  stored.rows.sort_by(row => (row.element == element, row.bone.label == label))
+  _ = stored.build_for([type_id])
 }
 
-// Call this after setting a type's count, or a proportion between two. It fails with 409, and so
-// undoes the write, if a skeleton's bones of those types no longer fit together.
+// Call this after setting a type's count, or a proportion between two while chaining is off. It
+// fails with 409, and so undoes the write, if a skeleton's bones of those types no longer fit
+// together.
 pub fn recheck_types(edit tx: Tx, type_ids: [Int]) {
   ids = tx.all<Int>("""
     select distinct skeleton_id from {access.bones()}
@@ -93,4 +129,19 @@ pub fn recheck_types(edit tx: Tx, type_ids: [Int]) {
     rows = held_by(edit tx, id).filter(row => type_ids.has(row.bone.kind.id))
     _ = assemble(id, rows, copy known)
   }
+}
+
+// Call this after turning chaining on, or setting a proportion while it's on. It fails with 409,
+// and so undoes the write, if the proportions contradict each other or any skeleton no longer fits.
+pub fn recheck_chains(edit tx: Tx) {
+  unchained = proportions(edit tx)
+  if chains.contradiction(unchained.direct) is some(type_ids) {
+    fail reasons.contradiction(type_ids.map(id => copy unchained.names[id]))
+  }
+
+  assigned = access.bones().where("skeleton_id is not null")
+  held_types = tx.all<Int>("select distinct type_id from {assigned}")
+  ids = tx.all<Int>("select id from {access.skeletons()} order by id")
+  known = chained(unchained, held_types)
+  for id in ids { _ = assemble(id, held_by(edit tx, id), copy known) }
 }

@@ -159,27 +159,45 @@ fn length(bone: Bone) -> Text {
 
 // ## Refusals
 
-data Misfit is Json { error: Text, code: Text, skeleton: Int, bone: Label, reasons: List<Reason> }
+// A refusal carries its reply's body as an attachment of this name.
+const body_name: Str = "refusal"
 
-const misfit_code: Str = "does_not_fit"
+data Misfit is Json { error: Text, code: Text, skeleton: Int, bone: Label, reasons: List<Reason> }
 
 // Returns the 409 for a bone that can't be in that place in the skeleton with this id.
 pub fn misfit(built: Skeleton, id: Int, bone: Bone, place: Place) -> error.Error {
   body = json.encode(Misfit {
     error: "{bone.label} wouldn't fit skeleton {id}",
-    code: misfit_code,
+    code: "does_not_fit",
     skeleton: id,
     bone: bone.label,
     reasons: explain(built.proportions, bone, verdicts.objections(built, bone, place)),
   })
 
-  error.with_attachment(error.conflict("a bone wouldn't fit"), misfit_code, body.into_bytes())
+  error.with_attachment(error.conflict("a bone wouldn't fit"), body_name, body.into_bytes())
 }
 
-// The server's replies to failures. They're the usual ones, except that a misfit has its reasons.
+data Contradiction is Json { error: Text, code: Text, types: List<TypeName> }
+
+// Returns the 409 for a loop of types whose proportions can't all be met.
+pub fn contradiction(types: List<TypeName>) -> error.Error {
+  body = json.encode(Contradiction {
+    error: "no lengths could meet all of the proportions round these types",
+    code: "contradictory_proportions",
+    types,
+  })
+
+  error.with_attachment(
+    error.conflict("the proportions contradict each other"),
+    body_name,
+    body.into_bytes(),
+  )
+}
+
+// The server's replies to failures. They're the usual ones, except for those two refusals.
 pub fn respond(request: http.Request, failure: error.Error) -> http.Response {
   for (name, body) in failure.attachments() {
-    if name == misfit_code {
+    if name == body_name {
       return http.json(409, body.utf8() else panic("it's our own JSON"))
     }
   }

@@ -6,7 +6,7 @@ import server/http
 import server/verbs { Verbs }
 import ./access { Member }
 import ./bones { Bone, Label, TypeName }
-import ./quarry
+import ./quarry { StoredSkeleton }
 import ./reasons { Reason }
 import ./sieve { Sieve }
 import ./skeleton { Skeleton }
@@ -31,11 +31,11 @@ Search is http.Query { kind as "type" }
 data Candidate is Json { bone: BoneRecord, has_empty_place: Bool, could_join: List<Label> }
 
 fn list_candidates(_: Member, request: http.Request, id: Int, search: Search) -> Page<Candidate> {
-  (built, loose) = load(id, search)
+  (stored, loose) = load(id, search)
   request.compute(() => {
-    sieve = Sieve(built, loose)
+    sieve = Sieve(stored.build(), loose)
     page = first_page(loose, search.limit, bone => sieve.is_candidate(bone))
-    Page { items: page.items.map(bone => candidate(built, bone)), next: page.next }
+    Page { items: page.items.map(bone => candidate(sieve.skeleton, bone)), next: page.next }
   })
 }
 
@@ -61,11 +61,14 @@ data Exclusion is Json { bone: BoneRecord, reasons: List<Reason> }
 // A page can cite 300,000 labels. Only work inside `compute` may pass the limit on CPU time, so its
 // JSON is written there too.
 fn list_exclusions(_: Member, request: http.Request, id: Int, search: Search) -> http.Response {
-  (built, loose) = load(id, search)
+  (stored, loose) = load(id, search)
   body = request.compute(() => {
-    sieve = Sieve(built, loose)
+    sieve = Sieve(stored.build(), loose)
     page = first_page(loose, search.limit, bone => not sieve.is_candidate(bone))
-    json.encode(Page { items: page.items.map(bone => exclusion(built, bone)), next: page.next })
+    json.encode(Page {
+      items: page.items.map(bone => exclusion(sieve.skeleton, bone)),
+      next: page.next,
+    })
   })
 
   http.json(200, body)
@@ -81,7 +84,7 @@ fn exclusion(built: Skeleton, bone: Bone) -> Exclusion {
 }
 
 // Returns the skeleton, and the loose bones that are left to search, as they were at one moment.
-fn load(id: Int, search: Search) -> (Skeleton, List<Bone>) {
+fn load(id: Int, search: Search) -> (StoredSkeleton, List<Bone>) {
   db.snapshot(tx => {
     _ = error.found(tx.one<Int>("select id from {access.skeletons()} where id = {id}"))
     var rows = quarry.all_bones().where("skeleton_id is null")
@@ -90,8 +93,7 @@ fn load(id: Int, search: Search) -> (Skeleton, List<Bone>) {
     }
 
     if search.after is some(label) { rows = rows.where("label > {label}") }
-    built = quarry.load_skeleton(edit tx, id, quarry.proportions(edit tx))
-    (built, tx.all<Bone>("select * from {rows} order by label"))
+    (quarry.read_skeleton(edit tx, id), tx.all<Bone>("select * from {rows} order by label"))
   })
 }
 

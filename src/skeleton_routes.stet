@@ -20,7 +20,7 @@ const max_pieces = 1000
 pub fn add_routes(edit router: http.Router<Text>) {
   router.read("GET /skeletons", list_skeletons)
   router.change("POST /skeletons", propose_skeleton)
-  router.query("GET /skeletons/:id", show_skeleton)
+  router.read("GET /skeletons/:id", show_skeleton)
   router.change("DELETE /skeletons/:id", delete_skeleton)
   router.change("POST /skeletons/:id/bones", assign_bone)
   router.change("DELETE /skeletons/:id/bones/:label", release_bone)
@@ -67,17 +67,27 @@ Gap is Json { kind as "type" }
 
 data SkeletonView is Json { id: Int, name: Text, elements: List<ElementView>, gaps: List<Gap> }
 
-fn show_skeleton(_: Member, edit tx: Tx, id: Int) -> SkeletonView {
-  proposal = error.found(tx.find<Proposal>(access.skeletons(), id))
-  built = quarry.load_skeleton(edit tx, id, quarry.proportions(edit tx))
-  SkeletonView {
-    id,
-    name: proposal.name,
-    elements: built.elements.map(each => {
-      ElementView { kind: each.kind.name, side: each.side, pieces: each.pieces.map(BoneRecord.of) }
-    }),
-    gaps: quarry.all_types(edit tx).filter_map(kind => gap(built, kind)),
-  }
+fn show_skeleton(_: Member, request: http.Request, id: Int) -> SkeletonView {
+  (proposal, stored, kinds) = db.snapshot(tx => {
+    found = error.found(tx.find<Proposal>(access.skeletons(), id))
+    (found, quarry.read_skeleton(edit tx, id), quarry.all_types(edit tx))
+  })
+
+  request.compute(() => {
+    built = stored.build()
+    SkeletonView {
+      id,
+      name: proposal.name,
+      elements: built.elements.map(each => {
+        ElementView {
+          kind: each.kind.name,
+          side: each.side,
+          pieces: each.pieces.map(BoneRecord.of),
+        }
+      }),
+      gaps: kinds.filter_map(kind => gap(built, kind)),
+    }
+  })
 }
 
 fn gap(built: Skeleton, kind: BoneType) -> Gap? {
@@ -113,7 +123,7 @@ fn assign_bone(_: Writer, edit tx: Tx, id: Int, wanted: Assignment) {
     fail error.conflict("that bone is already in skeleton {holder}", code: "not_loose")
   }
 
-  var built = quarry.load_skeleton(edit tx, id, quarry.proportions(edit tx))
+  var built = quarry.read_skeleton(edit tx, id).build_for([bone.kind.id])
   if built.elements.sum(each => each.pieces.size) >= max_pieces {
     fail error.conflict("a skeleton can have at most {max_pieces} pieces", code: "full")
   }

@@ -1167,6 +1167,169 @@ test "proportions may only contradict each other while chaining is off" {
   })
 }
 
+fn limb_gaps(skeleton: Str) -> List<(Int?, Int?)> {
+  ["femur", "humerus", "tibia", "ulna", "scapula"].map(kind => gap_lengths(skeleton, kind))
+}
+
+test "a gap's lengths follow every chain, even one back to the same type" {
+  with_chain(true, () => {
+    record(lead(), [
+      bone_json("H1", "humerus", "left", 1260),
+      bone_json("H2", "humerus", "right", 1471),
+    ])
+    skeleton = propose(lead(), "A", ["H1"])
+    expect limb_gaps(skeleton)
+      == [(1400, 1800), (1080, 1470), (770, 1170), (756, 882), (none, none)]
+    excluded = lead().get("{skeleton}/exclusions")
+    expect_chained(excluded, "items.0.reasons.0", "too_long", "H1", `["ulna"]`)
+    expect excluded.text_at("items.0.reasons.0.message")
+      == "At 1471 mm, it's too long for H1, at 1260 mm. The length of ulna over humerus has to be 0.6 to 0.7."
+
+    expect set_chaining(false).status() == 204
+    expect labels_in(lead().get("{skeleton}/candidates")) == ["H2"]
+    expect limb_gaps(skeleton)
+      == [(1400, 1800), (none, none), (none, none), (756, 882), (none, none)]
+
+    expect set_chaining(true).status() == 204
+    expect lead().patch("/bones/H1", `{"is_broken":true}`).status() == 204
+    expect limb_gaps(skeleton)
+      == [(1400, none), (1080, none), (770, none), (756, none), (none, none)]
+  })
+}
+
+test "a chain passes through several missing bones, until one of its proportions is deleted" {
+  with_chain(true, () => {
+    record_left("tibia", [1100])
+    record_left("ulna", [711, 1260, 710])
+    skeleton = propose(lead(), "A", ["T1"])
+    expect gap_lengths(skeleton, "ulna") == (711, 1260)
+    expect labels_in(lead().get("{skeleton}/candidates")) == ["U1", "U2"]
+    through = `["humerus","femur"]`
+    expect_chained(
+      lead().get("{skeleton}/exclusions"),
+      "items.0.reasons.0",
+      "too_short",
+      "T1",
+      through,
+    )
+    expect_misfit(assign(lead(), skeleton, "U3"), "U3", "too_short", "T1", through)
+
+    expect lead().delete(each("/proportions/humerus/femur", "/bone-types/femur")).status() == 204
+    expect labels_in(lead().get("{skeleton}/candidates")) == ["U1", "U2", "U3"]
+    expect gap_lengths(skeleton, "ulna") == (none, none)
+  })
+}
+
+test "a proportion or a correction is refused if a skeleton would break a chain" {
+  with_chain(true, () => {
+    record_left("tibia", [1100])
+    record_left("ulna", [1260])
+    record_left("scapula", [5000])
+    _ = propose(lead(), "A", ["T1", "U1", "S1"])
+
+    refusal = set_proportion("humerus/femur", "0.7", "0.899")
+    expect_misfit(refusal, "U1", "too_long", "T1", `["humerus","femur"]`)
+    expect refusal.text_at("reasons.0.message")
+      .contains("humerus over femur has to be 0.7 to 0.899.")
+    expect lead().get("/proportions").json_at("items.0")
+      == `{"type":"humerus","to":"femur","min":0.700,"max":0.900}`
+
+    expect_misfit(
+      lead().patch("/bones/T1", `{"length_mm":1099}`),
+      "T1",
+      "too_short",
+      "U1",
+      `["femur","humerus"]`,
+    )
+    retyped = lead().patch("/bones/S1", `{"type":"humerus","length_mm":1801}`)
+    expect_misfit(retyped, "S1", "too_long", "T1", `["femur"]`)
+  })
+}
+
+test "a fragment can't join another if a chain rules it out" {
+  with_chain(true, () => {
+    record_left("humerus", [1260])
+    for (label, length_mm) in [("T1", 300), ("T2", 1170), ("T3", 1171)] {
+      record(lead(), [bone_json(label, "tibia", "left", length_mm, is_broken: true)])
+    }
+
+    skeleton = propose(lead(), "A", ["H1", "T1"])
+    expect assign(lead(), skeleton, "T2", joins: "T1").status() == 204
+    expect_misfit(assign(lead(), skeleton, "T3", joins: "T1"), "T3", "too_long", "H1", `["femur"]`)
+  })
+}
+
+test "a long chain's limits multiply exactly" {
+  with_chain(true, () => {
+    for n in 1..=41 { expect set_type("v{n}", false, 1).status() == 204 }
+    for n in 2..=41 {
+      ratio = if n <= 21 { "1000" } else { "0.001" }
+      expect set_proportion("v{n}/v{n - 1}", ratio, ratio).status() == 204
+    }
+
+    record(lead(), [
+      bone_json("A", "v1", "midline", 500),
+      bone_json("B", "v41", "midline", 500),
+      bone_json("C", "v41", "midline", 501),
+    ])
+
+    skeleton = propose(lead(), "A", ["A"])
+    expect gap_lengths(skeleton, "v41") == (500, 500)
+    expect gap_lengths(skeleton, "v21") == (20_001, none)
+    expect labels_in(lead().get("{skeleton}/candidates")) == ["B"]
+    through = json.encode(List.filled_by(39, at => "v{40 - at}"))
+    expect_chained(
+      lead().get("{skeleton}/exclusions"),
+      "items.0.reasons.0",
+      "too_long",
+      "A",
+      through,
+    )
+  })
+}
+
+test "a reason reads as before if a direct proportion is enough" {
+  with_chain(true, () => {
+    expect set_proportion("humerus/tibia", "1", "2").status() == 204
+    record_left("humerus", [1260])
+    record_left("tibia", [769, 629])
+    skeleton = propose(lead(), "A", ["H1"])
+    expect gap_lengths(skeleton, "tibia") == (770, 1170)
+
+    excluded = lead().get("{skeleton}/exclusions")
+    expect_chained(excluded, "items.0.reasons.0", "too_short", "H1", `["femur"]`)
+    expect excluded.json_at("items.1.reasons")
+      == `[{"code":"too_short","message":"At 629 mm, it's too short for H1, at 1260 mm. `
+        + `The length of humerus over tibia has to be 1 to 2.","bones":["H1"]}]`
+
+    expect set_proportion("scapula/femur", "1000", "1000").status() == 204
+    expect gap_lengths(skeleton, "scapula") == (20_001, none)
+  })
+}
+
+test "of two writes at once that would break a chain together, one is refused" {
+  race = each(0..3)
+  with_chain(race > 0, () => {
+    record_left("tibia", [1100])
+    record_left("ulna", [1260, 1261])
+    (ann, skeleton) = (add_excavator("ann"), propose(lead(), "A", ["T1"]))
+    statuses = simulate(only: [], () => tasks.map_index(2, i => {
+      reply = match (race, i) {
+        (0, 0) => assign(ann, skeleton, "U2")
+        (0, _) => set_chaining(true)
+        (1, 0) => assign(ann, skeleton, "U1")
+        (_, 0) => set_proportion("ulna/femur", "0.63", "0.8")
+        else => set_proportion("humerus/femur", "0.7", "0.899")
+      }
+
+      reply.status()
+    }))
+
+    expect statuses.sorted() == [204, 409]
+    expect ann.get(skeleton).status() == 200
+  })
+}
+
 // ## Against a model
 
 test "the server answers drawn requests as a plain model of the dig does" (seed: u64) {

@@ -10,6 +10,7 @@ pub type Write =
   | delete_type(Text)
   | set_proportion(Tenths)
   | delete_proportion(kind: Text, to: Text)
+  | set_chaining(Bool)
   | record(BoneRecord)
   | correct(BoneRecord)
   | delete_bone(Text)
@@ -24,6 +25,7 @@ pub type Answer = done | invalid | not_found | conflict(Text)
 pub data Dig {
   kinds: Map<Text, BoneType> = Map(),
   proportions: List<Tenths> = [],
+  is_chaining: Bool = false,
   records: Map<Text, BoneRecord> = Map(),
   skeletons: Map<Int, List<List<Text>>> = Map(),  // Each inner list labels the pieces of one bone.
   last_id: Int = 0,
@@ -33,6 +35,10 @@ pub fn Dig.write(edit self, write: Write) -> Answer {
   var changed = copy self
   answer = changed.write_unchecked(write)
   if answer is not :done { return answer }
+  if changed.is_chaining and changed.has_contradiction() {
+    return :conflict("contradictory_proportions")
+  }
+
   if not changed.skeletons.all((id, _) => changed.is_one_animal(changed.parts(id))) {
     return :conflict("does_not_fit")
   }
@@ -65,6 +71,7 @@ pub fn Dig.write_unchecked(edit self, write: Write) -> Answer {
       at = @proportions.find_where(each => is_between(each, kind, to)) else return :not_found
       @proportions.remove(at)
     }
+    :set_chaining(is_on) => @is_chaining = is_on
     :record(new) => {
       if not @makes_sense(new) { return :invalid }
       if @records.has(new.label) { return :conflict("label_taken") }
@@ -124,6 +131,13 @@ fn Dig.makes_sense(self, record: BoneRecord) -> Bool {
   if kind.is_paired { record.side is not :midline } else { record.side is :midline }
 }
 
+// Some chain says that a bone is too long for itself.
+fn Dig.has_contradiction(self) -> Bool {
+  @kinds.any((name, _) => {
+    model.chains(@proportions, [name], name).any(chain => model.exceeds(@proportions, chain, 1, 1))
+  })
+}
+
 // ## Reading it
 
 pub fn Dig.holder(self, label: Str) -> Int? {
@@ -174,9 +188,8 @@ pub fn Dig.clashes(self, id: Int, bone: Bone) -> Set<(Text, Text)> {
       found.add(("other_maturity", other.label))
     }
 
-    if not model.is_in_proportion(@proportions, [[bone, other]]) {
-      could_grow_to_fit =
-        model.is_in_proportion(@proportions, [[Bone { ..copy bone, is_broken: true }, other]])
+    if not @is_in_proportion([[bone, other]]) {
+      could_grow_to_fit = @is_in_proportion([[Bone { ..copy bone, is_broken: true }, other]])
       found.add((if could_grow_to_fit { "too_short" } else { "too_long" }, other.label))
     }
   }
@@ -210,5 +223,10 @@ pub fn Dig.room(self, id: Int, kind: BoneType, side: Side) -> Int {
 }
 
 fn Dig.is_one_animal(self, parts: [List<Bone>]) -> Bool {
-  model.is_one_animal(parts) and model.is_in_proportion(@proportions, parts)
+  model.is_one_animal(parts) and @is_in_proportion(parts)
+}
+
+fn Dig.is_in_proportion(self, parts: [List<Bone>]) -> Bool {
+  model.is_in_proportion(@proportions, parts)
+    and (not @is_chaining or model.meets_every_chain(@proportions, parts))
 }

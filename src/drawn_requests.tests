@@ -19,6 +19,15 @@ pub fn run(lead: TestClient, seed: u64) {
     write(lead, edit dig, :set_type(name, name != "cervical", 2))
   }
 
+  // Half of the runs begin with chains, which would otherwise take most of a run to form.
+  if rng.below(2) == 0 {
+    write(lead, edit dig, :set_chaining(rng.below(3) > 0))
+    for _ in 0..8 {
+      (kind, to) = (pick(edit rng, dig.kinds.keys()), pick(edit rng, dig.kinds.keys()))
+      write(lead, edit dig, draw_proportion(edit rng, kind, to))
+    }
+  }
+
   for _ in 0..3 { write(lead, edit dig, :propose) }
   for _ in 0..14 { write(lead, edit dig, :record(draw_record(edit rng, dig))) }
 
@@ -55,6 +64,11 @@ fn draw_record(edit rng: Rng, dig: Dig) -> BoneRecord {
   }
 }
 
+fn draw_proportion(edit rng: Rng, kind: Str, to: Str) -> Write {
+  (low, high) = pick(edit rng, [(7, 9), (9, 11), (11, 14), (5, 20)])
+  :set_proportion(Tenths { kind, to, low, high })
+}
+
 fn draw_write(edit rng: Rng, dig: Dig) -> Write {
   (kind, to) = (draw_type(edit rng), draw_type(edit rng))
   id = pick_mostly(edit rng, dig.skeletons.keys(), 1 + rng.below(5))
@@ -62,13 +76,10 @@ fn draw_write(edit rng: Rng, dig: Dig) -> Write {
   label = pick_mostly(edit rng, dig.records.keys(), new.label)
   held = dig.records.keys().filter(each => dig.holder(each) == id)
   loose = pick_mostly(edit rng, dig.records.keys().filter(each => dig.holder(each) is none), label)
-  match rng.below(40) {
+  match rng.below(42) {
     0..=2 => :set_type(kind, pick_mostly(edit rng, [kind != "cervical"], false), 1 + rng.below(2))
     3 => :delete_type(pick(edit rng, [kind, rare_type]))
-    4..=7 => {
-      (low, high) = pick(edit rng, [(7, 9), (9, 11), (11, 14), (5, 20)])
-      :set_proportion(Tenths { kind, to, low, high })
-    }
+    4..=7 => draw_proportion(edit rng, kind, to)
     8 => :delete_proportion(kind, to)
     9..=12 => :record(new)
     13..=16 => :correct(BoneRecord { ..new, label })
@@ -77,6 +88,7 @@ fn draw_write(edit rng: Rng, dig: Dig) -> Write {
     19 => :delete_skeleton(id)
     20..=21 => :release(id, pick_mostly(edit rng, held, label))
     22..=31 => :assign(id, loose, none)
+    32..=33 => :set_chaining(rng.below(3) > 0)
     else => {
       alike = held.filter(each => dig.records[each].kind == dig.records.get(loose)?.kind)
       if alike.is_empty() { return :assign(id, loose, none) }
@@ -99,10 +111,21 @@ fn write(lead: TestClient, edit dig: Dig, wanted: Write) {
 
   expect answer == dig.write(wanted)
   if answer == :conflict("does_not_fit") { compare_misfit(reply, dig, wanted) }
+  if answer == :conflict("contradictory_proportions") { compare_contradiction(reply, dig, wanted) }
   if answer == :conflict("not_loose") and wanted is :assign(_, label, _) {
     holder = dig.holder(label) else panic("the model refused a loose bone")
     expect reply.text_at("error") == "that bone is already in skeleton {holder}"
   }
+}
+
+// Its types are a loop that can't be met, going round it one way or the other.
+fn compare_contradiction(reply: Reply, dig: Dig, wanted: Write) {
+  var tried = copy dig
+  expect tried.write_unchecked(wanted) is :done
+  types = json.decode<List<Text>>(reply.json_at("types"))
+  expect Set.of(types).size == types.size
+  round = types + [types[0]]
+  expect [round, round.reversed()].any(chain => model.exceeds(tried.proportions, chain, 1, 1))
 }
 
 data ShownMisfit is Json { skeleton: Int, bone: Text, reasons: List<ShownReason> }
@@ -138,6 +161,7 @@ fn send(lead: TestClient, dig: Dig, wanted: Write) -> Reply {
       body.put("min", F64(new.low) / 10).put("max", F64(new.high) / 10).finish(),
     )
     :delete_proportion(kind, to) => lead.delete("/proportions/{kind}/{to}")
+    :set_chaining(is_on) => lead.put("/chaining", body.put("is_on", is_on).finish())
     :record(new) => lead.post("/bones", json.encode(new))
     :correct(new) => lead.patch("/bones/{new.label}", json.encode(new))
     :delete_bone(label) => lead.delete("/bones/{label}")
@@ -203,10 +227,14 @@ fn compare_all(lead: TestClient, dig: Dig) {
     ShownBone { record: format.Flat(dig.records[label]), skeleton: dig.holder(label) }
   })
 
+  expect lead.get("/chaining").json_at("is_on") == "{dig.is_chaining}"
+
   ids = dig.skeletons.keys().sorted()
   expect read_list<ShownName>(lead, "/skeletons?limit=2")
     == ids.map(id => ShownName { id, name: "S{id}" })
   for id in ids {
+    expect not dig.is_chaining
+      or model.could_be_completed(dig.proportions, dig.kinds.values(), dig.parts(id))
     compare_skeleton(lead, dig, id)
     compare_searches(lead, dig, id, if id % 2 == 0 { dig.kinds.keys().get(id % 3) } else { none })
   }

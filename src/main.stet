@@ -18,13 +18,20 @@ import ./reasons
 import ./skeleton_routes
 import ./bone_routes
 
+const longest_computation = 60s
+
 fn add_routes(edit router: http.Router<Text>) {
   accounts.add_routes(edit router)
-  anatomy_routes.add_routes(edit router)
-  bone_routes.add_routes(edit router)
-  skeleton_routes.add_routes(edit router)
-  search_routes.add_routes(edit router)
-  census_routes.add_routes(edit router)
+
+  // In a full quarry a request may be slow, and it's better for it to wait than to fail.
+  router.with(http.Options { time_limit: 10m, cpu: longest_computation }, group => {
+    anatomy_routes.add_routes(edit group)
+    bone_routes.add_routes(edit group)
+    skeleton_routes.add_routes(edit group)
+    search_routes.add_routes(edit group)
+    census_routes.add_routes(edit group)
+  })
+
   router.health("/healthz", () => true)
 }
 
@@ -47,6 +54,9 @@ fn main() {
   // handler has checked is still true when it commits.
   var opened = db.open_from_settings(db.all_serializable())
   opened.migrate<database.Migrations>()
+
+  // A write works out chains between two of its statements.
+  opened.idle_transaction_timeout = longest_computation
 
   // Up to four cores serve requests. They share what's created above, and the database's
   // connections. Each has its own copy of anything that's created inside this call.

@@ -14,11 +14,8 @@ import ./verdicts
 import ./views { BoneRecord }
 
 pub fn add_routes(edit router: http.Router<Text>) {
-  // At worst a search compares every loose bone with every assigned one, which takes over a second.
-  router.with(http.Options { slow: :cut }, group => {
-    group.read("GET /skeletons/:id/candidates", list_candidates)
-    group.read("GET /skeletons/:id/exclusions", list_exclusions)
-  })
+  router.read("GET /skeletons/:id/candidates", list_candidates)
+  router.stream("GET /skeletons/:id/exclusions", list_exclusions)
 }
 
 type PageSize = Int where 1 <= it <= 100
@@ -58,20 +55,32 @@ fn candidate(built: Skeleton, bone: Bone) -> Candidate {
 
 data Exclusion is Json { bone: BoneRecord, reasons: List<Reason> }
 
-// A page can cite 300,000 labels. Only work inside `compute` may pass the limit on CPU time, so its
-// JSON is written there too.
-fn list_exclusions(_: Member, request: http.Request, id: Int, search: Search) -> http.Response {
-  (stored, loose) = load(id, search)
-  body = request.compute(() => {
-    sieve = Sieve(stored.build(), loose)
-    page = first_page(loose, search.limit, bone => not sieve.is_candidate(bone))
-    json.encode(Page {
-      items: page.items.map(bone => exclusion(sieve.skeleton, bone)),
-      next: page.next,
-    })
-  })
+// Each reason spells out its chain, so a page can run to gigabytes. It's sent a bone at a time.
+fn list_exclusions(
+  _: Member,
+  edit out: http.Stream,
+  request: http.Request,
+  id: Int,
+  search: Search,
+) {
+  (built, page) = find_excluded(request, id, search)
+  out.send_with(http.json(200, ""), to => {
+    to.add(`{"items":[`)
+    for at, bone in page.items {
+      if at > 0 { to.add(",") }
+      to.add(json.encode(exclusion(built, bone)))
+    }
 
-  http.json(200, body)
+    to.add(if page.next is some(label) { "],\"next\":{json.quote(label)}}" } else { "]}" })
+  })
+}
+
+fn find_excluded(request: http.Request, id: Int, search: Search) -> (Skeleton, Page<Bone>) {
+  (stored, loose) = load(id, search)
+  request.compute(() => {
+    sieve = Sieve(stored.build(), loose)
+    (copy sieve.skeleton, first_page(loose, search.limit, bone => not sieve.is_candidate(bone)))
+  })
 }
 
 fn exclusion(built: Skeleton, bone: Bone) -> Exclusion {

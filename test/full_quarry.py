@@ -1,5 +1,6 @@
 #!/usr/bin/env python3
 """Runs the built server with every quota full, and with many excavators at once."""
+import contextlib
 import json
 import os
 import subprocess
@@ -26,13 +27,14 @@ def call(method, path, body=None, token=TOKEN):
     return reply.status, json.loads(reply.read() or "null")
 
 
-def expect(status, method, path, body=None):
+def expect(status, method, path, body=None, within=None):
     start = time.monotonic()
     got, reply = call(method, path, body)
     seconds = time.monotonic() - start
     print(f"{seconds:6.2f} s  {got} {method} {path}", flush=True)
     assert got == status, reply
-    assert method == "GET" or seconds < MAX_WRITE_SECONDS, f"{method} {path} was too slow"
+    if within or method != "GET":
+        assert seconds < (within or MAX_WRITE_SECONDS), f"{method} {path} was too slow"
     return reply
 
 
@@ -121,7 +123,7 @@ def full_quarry():
     assert len(expect(200, "GET", "/skeletons/1")["elements"]) == 1000
     assert expect(200, "GET", "/minimum")["animals"] == 50  # Nearly 10,000 of each type are left ones.
 
-    # Every loose bone is a candidate, so the search for exclusions compares every pair.
+    # Every loose bone is a candidate, so the search for exclusions goes through them all.
     assert len(expect(200, "GET", "/skeletons/1/candidates")["items"]) == 100
     assert expect(200, "GET", "/skeletons/1/exclusions")["items"] == []
     statuses = at_once([("GET", "/skeletons/1/exclusions"), ("GET", "/minimum")] * 4)
@@ -185,6 +187,40 @@ def quick_writes(pieces, types):
     expect(204, "DELETE", "/skeletons/2")
 
 
+def chained_dig(to_neighbor):
+    print(f"200 types, each tied to the femur, and to a neighbor by {to_neighbor}")
+
+    def quickly(*request):
+        return expect(*request, within=1)
+
+    # The femur is t1, and skeleton 1 has the hundred types after it.
+    quickly(204, "PUT", "/chaining", {"is_on": False})
+    sql(f"""truncate bone; delete from skeleton; delete from bone_type;
+            insert into bone_type select n, 't' || n, true, 1 from generate_series(1, 200) n;
+            insert into proportion select n, 1, 0.503, 1.997 from generate_series(2, 200) n;
+            insert into proportion select n, n - 1, {to_neighbor} from generate_series(3, 200) n;
+            insert into skeleton select n, n from generate_series(1, 50) n;
+            insert into bone select lpad(n::text, 40, '0'), (n + 1) % 200 + 1, 'left', 1000, false,
+              'adult', 0, case when n < 5000 then n / 100 + 1 end, case when n < 5000 then n end
+              from generate_series(0, 49999) n;
+            update bone set side = 'right' where skeleton_id is null""")
+    quickly(204, "PUT", "/chaining", {"is_on": True})
+    quickly(204, "PUT", "/proportions/t2/t1", {"min": 0.6, "max": 1.9})
+    assert quickly(409, "PUT", "/proportions/t2/t9", {"min": 5, "max": 6})["code"] == "contradictory_proportions"
+    assert quickly(409, "PUT", "/proportions/t101/t1", {"min": 1.2, "max": 1.9})["code"] == "does_not_fit"
+    assert all("max_length_mm" in gap for gap in quickly(200, "GET", "/skeletons/1")["gaps"])
+    assert len(quickly(200, "GET", "/skeletons/1/candidates")["items"]) == 100
+    assert quickly(200, "GET", "/skeletons/1/exclusions")["items"] == []
+    quickly(204, "POST", "/skeletons/1/bones", {"label": label(5000)})
+    quickly(409, "PATCH", f"/bones/{label(5000)}", {"length_mm": 5000})
+    quickly(200, "GET", "/minimum")
+
+    sql("update bone set length_mm = 1 where skeleton_id is null")
+    assert quickly(200, "GET", "/skeletons/1/candidates")["items"] == []
+    excluded = quickly(200, "GET", "/skeletons/1/exclusions")["items"]
+    assert [len(each["reasons"]) for each in excluded] == [100] * 100
+
+
 def wait_until_up():
     for _ in range(300):
         try:
@@ -194,14 +230,23 @@ def wait_until_up():
     raise SystemExit("the server didn't start")
 
 
-server = subprocess.Popen([os.environ["PROGRAM"]], env={**os.environ, "ADMIN_TOKEN": TOKEN})
-try:
-    wait_until_up()
-    many_excavators()
-    many_accounts()
-    full_quarry()
-    for pieces, types in [(1000, 1), (1000, 10), (1000, 100), (500, 500), (100, 100), (50, 1)]:
-        quick_writes(pieces, types)
-finally:
-    server.terminate()
-    server.wait()
+@contextlib.contextmanager
+def running_server():
+    server = subprocess.Popen([os.environ["PROGRAM"]], env={**os.environ, "ADMIN_TOKEN": TOKEN})
+    try:
+        wait_until_up()
+        yield
+    finally:
+        server.terminate()
+        server.wait()
+
+
+if __name__ == "__main__":
+    with running_server():
+        many_excavators()
+        many_accounts()
+        full_quarry()
+        for pieces, types in [(1000, 1), (1000, 10), (1000, 100), (500, 500), (100, 100), (50, 1)]:
+            quick_writes(pieces, types)
+        for to_neighbor in ["0.901, 1.099", "0.997, 1.003"]:
+            chained_dig(to_neighbor)

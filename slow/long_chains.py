@@ -7,9 +7,10 @@ import os
 import sys
 import time
 import urllib.request
+from concurrent.futures import ThreadPoolExecutor
 
 sys.path.insert(0, os.path.join(os.path.dirname(__file__), "..", "test"))
-from full_quarry import TOKEN, at_once, expect, label, running_server, sql
+from full_quarry import TOKEN, at_once, call, expect, label, running_server, sql
 
 # Each gives (min, max) for the types a > b, and the order in which to take 5,000 such pairs.
 SHAPES = {
@@ -87,7 +88,20 @@ def any_proportion():
     return "{type}/{to}".format(**expect(200, "GET", "/proportions")["items"][0])
 
 
+# Each of an excavator's writes conflicts with the lead's, which takes seconds.
+def turn_on_while_digging():
+    slowly(204, "PUT", "/chaining", {"is_on": False})
+    fill_skeletons(1000, 50000)
+    with ThreadPoolExecutor(1) as pool:
+        turning_on = pool.submit(call, "PUT", "/chaining", {"is_on": True})
+        while not turning_on.done():
+            assert call("DELETE", f"/skeletons/1/bones/{label(0)}")[0] == 204
+            assert call("POST", "/skeletons/1/bones", {"label": label(0)})[0] == 204
+    assert turning_on.result()[0] == 204, turning_on.result()
+
+
 with running_server():
     for title, shape in SHAPES.items():
         print(f"Proportions: {title}", flush=True)
         run(*shape)
+    turn_on_while_digging()

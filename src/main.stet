@@ -55,8 +55,10 @@ fn main() {
   var opened = db.open_from_settings(db.all_serializable())
   opened.migrate<database.Migrations>()
 
-  // A write works out chains between two of its statements.
+  // A lead's write may work out chains for seconds between two statements. Unless other writes
+  // pause for it, they could make it start again every time.
   opened.idle_transaction_timeout = longest_computation
+  opened.max_write_pause = longest_computation
 
   // Up to four cores serve requests. They share what's created above, and the database's
   // connections. Each has its own copy of anything that's created inside this call.

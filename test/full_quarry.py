@@ -21,7 +21,7 @@ def call(method, path, body=None, token=TOKEN):
         headers={"Authorization": f"Bearer {token}", "Content-Type": "application/json"},
     )
     try:
-        reply = urllib.request.urlopen(request, timeout=60)
+        reply = urllib.request.urlopen(request, timeout=300)
     except urllib.error.HTTPError as refusal:
         reply = refusal
     return reply.status, json.loads(reply.read() or "null")

@@ -3,7 +3,7 @@
 A dig's HTTP service, on Postgres. It finds which fossil bones could come from the same animal, and how many animals the quarry must contain at least.
 
 ## Running it
-Build it with `stet release`, which writes the program to out/. It needs Postgres 14 or later, and makes its own tables. When you upgrade from a build that can't list accounts, stop that one first. It won't start again, since it wouldn't record who issues a token.
+Build it with `stet release`, which writes the program to out/. It needs Postgres 14 or later, and makes its own tables. When you upgrade from a build that has no chaining, stop that one first. It won't start again, since it would assign bones that a chain rules out.
 
 | Setting | |
 |-|-|
@@ -31,6 +31,16 @@ call POST /skeletons/1/bones '{"label":"PQ-1"}'
 call GET /skeletons/1/candidates   # PQ-3, which may have been long enough before it broke
 call GET /skeletons/1/exclusions   # PQ-2, which is too short for PQ-1
 call GET /minimum                  # 2 animals, since PQ-2 and PQ-3 are both left humeri
+
+# An ulna is 0.6 to 0.7 of a humerus, and the skeleton has no humerus.
+call PUT /bone-types/ulna '{"is_paired":true,"count":1}'
+call PUT /proportions/ulna/humerus '{"min":0.6,"max":0.7}'
+call POST /bones '{"label":"PQ-4","type":"ulna","side":"left","length_mm":500,"is_broken":false,"maturity":"adult","layer":3}'
+call GET /skeletons/1/candidates   # PQ-3 and PQ-4, since no proportion ties an ulna to a femur
+
+call PUT /chaining '{"is_on":true}'
+call GET /skeletons/1/exclusions   # Now PQ-4 is too short for PQ-1 as well, through the humerus
+call GET /skeletons/1              # The gap for an ulna is 798 to 1197 mm
 ```
 
 ## Routes
@@ -45,24 +55,32 @@ Each takes a bearer token, apart from `GET /healthz`. The whole team shares the 
 | `POST /accounts/:id/token` ★ | Returns a new token for the account, and ends its last one. A closed account gets a 409, `account_closed`. Account 1 gets a 409, since its token is changed by setting `ADMIN_TOKEN` |
 | `GET /bone-types`, `PUT` ★ or `DELETE` ★ `/bone-types/:name` | `{is_paired, count}` says that one animal has `count` of these, on each side if they're paired |
 | `GET /proportions`, `PUT` ★ or `DELETE` ★ `/proportions/:type/:to` | `{min, max}` bounds the length of a `type` over that of a `to`, to three places. `femur/femur` says how alike the two femora are |
+| `GET` or `PUT` ★ `/chaining` | `{is_on}` says whether bones also have to meet every chain of proportions between their types, through any others. It covers the whole quarry, and starts off |
 | `POST /bones` | Records a bone, as above. Its side is `left`, `right` or `unknown`, or `midline` if its type is unpaired. Its maturity is `juvenile`, `subadult`, `adult` or `unknown` |
 | `GET /bones`, `GET /bones/:label` | Shows bones, each with its `skeleton` unless it's loose. The list takes `type` and `layer` |
 | `PATCH` or `DELETE` ★ `/bones/:label` | Corrects some of a bone's fields, or deletes it |
 | `POST` or `GET /skeletons` | Proposes an empty skeleton, `{name}`, or lists them |
-| `GET` or `DELETE /skeletons/:id` | Shows its bones and its gaps, or deletes it and makes its bones loose |
+| `GET` or `DELETE /skeletons/:id` | Shows its bones and its gaps, or deletes it and makes its bones loose. A whole bone for a gap has to be from `min_length_mm` to `max_length_mm`, and a fragment no longer than that. Either is left out if it rules out no length, and is 20001 or 0 if it rules out all |
 | `POST /skeletons/:id/bones` | Assigns `{label}`. Add `joins`, the label of a fragment that's there, if this is another piece of that bone |
 | `DELETE /skeletons/:id/bones/:label` | Makes a bone loose again |
 | `GET /skeletons/:id/candidates` | The loose bones that fit. Each says whether it `has_empty_place`, and which fragments it `could_join`. Takes `type` |
 | `GET /skeletons/:id/exclusions` | The other loose bones, each with all of its `reasons`. Takes `type` |
 | `GET /minimum` | A lower bound on the number of `animals`, and the `evidence`: groups of repeated bones, whose own numbers add up to it |
 
-A reason has a `message`, the `bones` that stand in the way, and a `code`: `no_room`, `other_layer`, `other_maturity`, `too_long`, `too_short`, or for a join `not_one_bone`. A write that would break a skeleton gets a 409 with the code `does_not_fit`, the `skeleton`, a `bone` and its `reasons`. That's the bone that was being assigned or corrected. For a count or a proportion, it's the first that wouldn't fit, in the first skeleton that has one.
+A reason has a `message`, the `bones` that stand in the way, and a `code`: `no_room`, `other_layer`, `other_maturity`, `too_long`, `too_short`, or for a join `not_one_bone`. A write that would break a skeleton gets a 409 with the code `does_not_fit`, the `skeleton`, a `bone` and its `reasons`. That's the bone that was being assigned or corrected. For a count, a proportion or turning chaining on, it's the first that wouldn't fit, in the first skeleton that has one.
+
+If it takes a chain to rule out a reason's bones, it also has `through`: the types in between, in order from the refused bone's end. Turning chaining on, or setting a proportion while it's on, gets a 409 with the code `contradictory_proportions` if no lengths could meet all of the proportions. Its `types` are one loop that can't be met.
 
 Lists of accounts, bones, skeletons, candidates and exclusions come in pages. They take `limit`, and if a reply has `next`, pass that as `after`. A write that's sent again with the same `Idempotency-Key` header isn't done twice. A request for a token is the exception, and always gets a new one.
 
+## Speed
+With chaining on, 200 types, 50,000 bones and 50 skeletons of 100, a request takes up to about 0.3 s. With every quota full, showing or searching a skeleton may take 10 s, and turning chaining on or setting a proportion 15 s. Those two hold up other requests, and can take over a minute if others keep writing. A request may take ten minutes before it's given up on.
+
+A reason spells out its chain, so with chains of hundreds of types, a page of exclusions can be over 2 GB. Pass a smaller `limit` then.
+
 ## What's proved, and what's tested
 ### Proved
-These hold of the functions that apply the rules, for all bones and proportions.
+These hold of the functions that apply the rules, for all bones and proportions. With chaining on, lengths are judged by the limits that were found for the chains. Finding those is only tested.
 
 Skeletons:
 - A skeleton never holds more of a bone than one animal has, in all or on one side. Only fragments that could be one bone share a place.
@@ -71,6 +89,7 @@ Skeletons:
 - A broken bone is never too short, and breaking a bone never separates it from one that it belonged with.
 
 Candidates and exclusions:
+- A bone is too long for one of a skeleton's bones exactly when it's above the greatest length worked out for its type, and too short exactly when it's whole and below the least. Leaving those out of a gap is only tested.
 - A bone is a candidate exactly when the skeleton would accept it in some place, and `has_empty_place` and `could_join` give just those places. Any other bone gets at least one reason.
 - A reason about layer, maturity or length is true of each bone that it cites, and no bone that clashes in one of those ways is left out. A reason about length cites bones of just one type. That's about which bones are cited: a message's words are only tested.
 - An excluded bone gets `no_room` exactly when it has no place. That cites at least one of the skeleton's bones, and only ones of the same type.
@@ -88,17 +107,19 @@ The minimum:
 - The minimum isn't proved to be enough animals for all of the bones. Where sides or maturities are unknown, it may not be.
 
 ### Checked at run time
-- At each commit, the database refuses a write that would leave a skeleton with too many of a bone, joined pieces that couldn't be one bone, two layers, two known maturities, or lengths out of proportion. It also refuses a side that doesn't suit a bone's type. That holds whichever route writes, but the SQL of those rules is only tested.
+- At each commit, the database refuses a write that would leave a skeleton with too many of a bone, joined pieces that couldn't be one bone, two layers, two known maturities, or lengths that break a direct proportion. It doesn't follow chains, which only the routes check. It also refuses a side that doesn't suit a bone's type. That holds whichever route writes, but the SQL of those rules is only tested.
 - The database keeps labels unique, and a bone in one skeleton.
 - The database refuses to give a closed account a token or to open it again, and to close or demote account 1.
 - Each write reads its caller's account again in its own transaction, and is refused if that has been closed or no longer has the role. That doesn't notice a token that was replaced while the write was on its way, so close the account of someone who leaves.
-- A stored skeleton is built again by the proved functions when it's shown, searched or added to, and when one of its bones is corrected. When a count or a proportion is set, that's done for its bones of those types.
+- A stored skeleton is built again by the proved functions when it's shown, searched or added to, and when one of its bones is corrected. For a new or corrected bone, that uses just the chains to its type. When a count or a proportion is set, it's done for its bones of those types. When chaining is turned on, or a proportion is set while it's on, it's done for every bone of every skeleton.
 
 ### Only tested
 - That the routes read, save and reply as they should, and accept what's valid. Drawn sequences of writes go to the server and to a plain model, and the replies, bones, gaps, candidates and exclusions have to agree, page by page. For the minimum, that test only shows that the route gives the proved function's answer for all of the bones.
+- That the chain found between two types is the tightest, that its arithmetic is exact, and that a contradiction is found just when there's a loop that can't be met, and names one. They're compared with trying every chain.
+- That while chaining is on, a bone's length fits exactly when the skeleton could still be completed. It's compared with a model that looks for the missing lengths, and follows no chains.
 - That the minimum is enough animals when every side and maturity is known. It's compared with a brute-force search.
-- That a reason's message, and a group's message and fields, are true of every bone that they cite. They're compared with a plain model, for generated bones and for the replies to the drawn writes.
+- That a reason's message and `through`, and a group's message and fields, are true of every bone that they cite. They're compared with a plain model, for generated bones and for the replies to the drawn writes.
 - The codes of reasons, which bone a refusal is about, and just which bones a `no_room` or a `not_one_bone` cites.
 - Who may use each route, that only an account's newest token works, that a retry isn't done twice, and that simultaneous requests can't break a skeleton.
 - That the list has everyone who can sign in, with their real role, who added them and who issued their token. Drawn changes to accounts go to the server and to a plain model, and every token is tried after each. Closing an account while it's being issued a token is tested too.
-- The quotas. test/full_quarry.py, which needs Python and psql, runs the built server with every quota full, and times its writes with skeletons of six shapes. It loads its sample rows with the database's rules turned off.
+- The quotas. test/full_quarry.py, which needs Python and psql, runs the built server with every quota full, and times its writes with skeletons of six shapes. It loads its sample rows with the database's rules turned off. It also times each request with chaining on and 200 types. slow/long_chains.py fills every quota with chaining on. It takes minutes, so run it by hand, after `stet build`: `DATA=$(mktemp -d) PROGRAM=tmp/main PORT=8099 URL=http://127.0.0.1:8099 kit/bin/with-database slow/long_chains.py`.

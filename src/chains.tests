@@ -21,8 +21,10 @@ fn direct_of(ties: [Tie]) -> Direct {
   direct
 }
 
+data Exact { over: Int, under: Int }
+
 // The most that the first type's length over the last's can be, by just the proportions on the way.
-fn limit_along(direct: Direct, types: [Int]) -> Fraction? {
+fn limit_along(direct: Direct, types: [Int]) -> Exact? {
   var over = 1, under = 1
   for at in 1..types.size {
     if direct.get((types[at - 1], types[at])) is some(proportion) {
@@ -34,12 +36,12 @@ fn limit_along(direct: Direct, types: [Int]) -> Fraction? {
     }
   }
 
-  Fraction { over, under }
+  Exact { over, under }
 }
 
 // The limit of each chain that goes on from `so_far` to `to`, and repeats no type on the way.
-fn all_limits(direct: Direct, so_far: List<Int>, to: Int) -> List<Fraction> {
-  var limits = List<Fraction>()
+fn all_limits(direct: Direct, so_far: List<Int>, to: Int) -> List<Exact> {
+  var limits = List<Exact>()
   for next in 0..=5 {
     limit = limit_along(direct, so_far + [next]) else continue
     if next == to {
@@ -52,7 +54,7 @@ fn all_limits(direct: Direct, so_far: List<Int>, to: Int) -> List<Fraction> {
   limits
 }
 
-fn is_at_most(a: Fraction, b: Fraction) -> Bool { i128(a.over) * b.under <= i128(b.over) * a.under }
+fn is_at_most(a: Exact, b: Exact) -> Bool { i128(a.over) * b.under <= i128(b.over) * a.under }
 
 test "a contradiction is found whenever a loop can't be met, and is such a loop" (ties: List<Tie>) {
   direct = direct_of(ties)

@@ -1,7 +1,9 @@
 // Exact arithmetic for chains of proportions.
 import big { Integer }
 
-pub data Fraction { over: Int, under: Int } where over >= 0 and under >= 1
+// The largest term is a ratio of 1000, in thousandths.
+pub type Term = Int where 0 <= it <= 1_000_000
+pub data Fraction { over: Term, under: Term } where under >= 1
 
 // One of the positive fractions in a Product.
 pub type Factor { exact: Fraction, log: F64 }

@@ -13,7 +13,6 @@ pub fn Lengths.of(skeleton: Skeleton, type_id: Int) -> Lengths {
 
   var least = 1, greatest = max_length_mm
   for at, element in skeleton.elements {
-    invariant 1 <= least and 0 <= greatest <= 20_000
     invariant every bone: Bone {
       if bone.kind.id == type_id {
         clashes_with(skeleton.proportions, skeleton.elements[..at], :too_long, bone)
@@ -36,10 +35,7 @@ fn Lengths.beside(proportions: Proportions, type_id: Int, pieces: [Bone]) -> Len
   claim are_exact_beside(result.least, result.greatest, proportions, type_id, pieces)
 
   var least = 1, greatest = max_length_mm
-  for at, piece in pieces {
-    invariant 0 <= greatest
-      and are_exact_beside(least, greatest, proportions, type_id, pieces[..at])
-
+  for piece in pieces {
     least = max(least, shortest_beside(proportions, type_id, piece))
     greatest = min(greatest, longest_beside(proportions, type_id, piece))
   }

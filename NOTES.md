@@ -1,7 +1,7 @@
 # Notes
 
 ## Open questions about the spec
-None.
+- The ticket for merging doesn't say what happens if the two skeletons couldn't be one animal, or have over 1,000 pieces between them. Rules 1, 2 and 11 and the quota still hold, so such a merge gets a 409, `does_not_fit` or `full`, and changes nothing. Is that what's wanted?
 
 ## Rules that must always hold
 1. A skeleton never holds more of a bone than one animal has.
@@ -17,6 +17,8 @@ None.
 11. While chaining is on, every skeleton could be completed: some lengths for its missing bones and full lengths for its broken ones meet all the proportions at once. No bone that would keep that true is refused for its length. Those lengths needn't be whole or within 1 to 20,000.
 12. A whole bone gets no reason about length exactly when it's within its gap's lengths. For a fragment, only the greatest counts.
 13. The proportions that a reason or a refusal names really do rule out what it says.
+14. A merge happens whole or not at all. It loses no bone and leaves none loose, even if someone is assigning bones to either skeleton at that moment.
+15. Fragments that were joined before a merge are joined after it, and no others are.
 
 ## Other rules
 - One animal has one layer and one maturity. If a carcass straddles two beds, record them as one layer, or the minimum will be too high.
@@ -30,6 +32,8 @@ None.
 - Proportions don't raise the minimum, chained or not. A small left femur and a huge right one can't share a skeleton, but count as one animal.
 - The minimum counts every bone, in a skeleton or not, and doesn't depend on the skeletons. Of fragments that could be one bone, it cites one.
 - Each fragment takes a place of its own in a skeleton, unless it's assigned as joining another.
+- A merge puts the moved elements after the skeleton's own, in the order that they had. It never joins fragments to make room: if each skeleton has a piece of the one left femur, it's refused until one is made loose.
+- A merge that's both too large and wouldn't fit gets `full`.
 - Candidates are each compared with the skeleton, and not with one another.
 - A proportion includes both of its ends, which are 0.001 to 1000. Types that have none may have any lengths.
 - A pair of types has one proportion, so setting `b/a` replaces `a/b`. A type's proportion to itself holds both ways round, and needs min < 1 < max.

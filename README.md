@@ -63,11 +63,12 @@ Each takes a bearer token, apart from `GET /healthz`. The whole team shares the 
 | `GET` or `DELETE /skeletons/:id` | Shows its bones and its gaps, or deletes it and makes its bones loose. A whole bone for a gap has to be from `min_length_mm` to `max_length_mm`, and a fragment no longer than that. Either is left out if it rules out no length, and is 20001 or 0 if it rules out all |
 | `POST /skeletons/:id/bones` | Assigns `{label}`. Add `joins`, the label of a fragment that's there, if this is another piece of that bone |
 | `DELETE /skeletons/:id/bones/:label` | Makes a bone loose again |
+| `POST /skeletons/:id/merge` | Moves the bones of the skeleton whose id is `{from}` into this one, joined as they were, and deletes that one. If they couldn't be one animal it gets a 409, `does_not_fit`, and if they have over 1,000 pieces, `full`. Then nothing changes |
 | `GET /skeletons/:id/candidates` | The loose bones that fit. Each says whether it `has_empty_place`, and which fragments it `could_join`. Takes `type` |
 | `GET /skeletons/:id/exclusions` | The other loose bones, each with all of its `reasons`. Takes `type` |
 | `GET /minimum` | A lower bound on the number of `animals`, and the `evidence`: groups of repeated bones, whose own numbers add up to it |
 
-A reason has a `message`, the `bones` that stand in the way, and a `code`: `no_room`, `other_layer`, `other_maturity`, `too_long`, `too_short`, or for a join `not_one_bone`. A write that would break a skeleton gets a 409 with the code `does_not_fit`, the `skeleton`, a `bone` and its `reasons`. That's the bone that was being assigned or corrected. For a count, a proportion or turning chaining on, it's the first that wouldn't fit, in the first skeleton that has one.
+A reason has a `message`, the `bones` that stand in the way, and a `code`: `no_room`, `other_layer`, `other_maturity`, `too_long`, `too_short`, or for a join `not_one_bone`. A write that would break a skeleton gets a 409 with the code `does_not_fit`, the `skeleton`, a `bone` and its `reasons`. That's the bone that was being assigned or corrected. For a merge, it's the first moved bone that wouldn't fit, and its `no_room` may also cite those moved before it. For a count, a proportion or turning chaining on, it's the first that wouldn't fit, in the first skeleton that has one.
 
 If it takes a chain to rule out a reason's bones, it also has `through`: the types in between, in order from the refused bone's end. Turning chaining on, or setting a proportion while it's on, gets a 409 with the code `contradictory_proportions` if no lengths could meet all of the proportions. Its `types` are one loop that can't be met.
 

@@ -81,7 +81,8 @@ pub fn StoredSkeleton.build_for(self, type_ids: [Int]) -> Skeleton {
   assemble(@id, @rows, if @is_chaining { chained(@known, type_ids) } else { @known })
 }
 
-fn held_by(edit tx: Tx, id: Int) -> List<Stored> {
+// They're in order of element.
+pub fn held_by(edit tx: Tx, id: Int) -> List<Stored> {
   tx.all<Stored>("select * from {all_bones()} where skeleton_id = {id} order by element, label")
 }
 

@@ -1,4 +1,4 @@
-// The routes for proposing a skeleton, and assigning bones to it.
+// The routes for proposing a skeleton, assigning bones to it, and merging another into it.
 import error
 import json { Json }
 import sql { Row }
@@ -24,6 +24,7 @@ pub fn add_routes(edit router: http.Router<Text>) {
   router.change("DELETE /skeletons/:id", delete_skeleton)
   router.change("POST /skeletons/:id/bones", assign_bone)
   router.change("DELETE /skeletons/:id/bones/:label", release_bone)
+  router.change("POST /skeletons/:id/merge", merge_skeleton)
 }
 
 type Name = Text where 1 <= it.char_count() <= 100
@@ -124,9 +125,7 @@ fn assign_bone(_: Writer, edit tx: Tx, id: Int, wanted: Assignment) {
   }
 
   var built = quarry.read_skeleton(edit tx, id).build_for([bone.kind.id])
-  if built.elements.sum(each => each.pieces.size) >= max_pieces {
-    fail error.conflict("a skeleton can have at most {max_pieces} pieces", code: "full")
-  }
+  require_within_quota(built.elements.sum(each => each.pieces.size) + 1)
 
   place = place_beside(built, wanted.joins)
   quarry.add_or_refuse(edit built, id, bone, place)
@@ -140,6 +139,12 @@ fn assign_bone(_: Writer, edit tx: Tx, id: Int, wanted: Assignment) {
   )
 }
 
+fn require_within_quota(pieces: Int) {
+  if pieces > max_pieces {
+    fail error.conflict("a skeleton can have at most {max_pieces} pieces", code: "full")
+  }
+}
+
 fn place_beside(built: Skeleton, joins: Label?) -> Place {
   label = joins else return :empty
   at = built.elements.find_where(each => each.pieces.any(piece => piece.label == label))
@@ -151,4 +156,27 @@ fn release_bone(_: Writer, edit tx: Tx, id: Int, label: Str) {
     update {access.bones()} set skeleton_id = null, element = null
     where skeleton_id = {id} and label = {label}
     """)
+}
+
+data Merge is Json { from: Int }
+
+fn merge_skeleton(_: Writer, edit tx: Tx, id: Int, wanted: Merge) {
+  _ = error.found(tx.find<Proposal>(access.skeletons(), id))
+  others = access.skeletons().where("id <> {id}")
+  from = error.check_field("from", tx.find<Proposal>(others, wanted.from), "isn't another skeleton")
+
+  (own, moved) = (quarry.held_by(edit tx, id), quarry.held_by(edit tx, from.id))
+  require_within_quota(own.size + moved.size)
+
+  // Each skeleton numbers its elements from 1, and pieces that came to share a number would be
+  // joined. So the moved ones are numbered after this skeleton's last.
+  last_element = own.last()?.element else 0
+  tx.execute("""
+    update {access.bones()} set skeleton_id = {id}, element = element + {last_element}
+    where skeleton_id = {from.id}
+    """)
+  tx.must_change("delete from {access.skeletons()} where id = {from.id}")
+
+  // This fails with 409, and so undoes the merge, at the first moved bone that doesn't fit.
+  _ = quarry.read_skeleton(edit tx, id).build_for(moved.map(each => each.bone.kind.id))
 }

@@ -1518,6 +1518,76 @@ test "a merge has to meet every chain, while chaining is on" {
   })
 }
 
+test "a merge loses no bone that's being assigned to either skeleton" {
+  with_limbs(() => {
+    record_broken_ribs(["R1", "R2", "R3", "R4"])
+    (hind, fore) = (propose(lead(), "Hind", ["R1"]), propose(lead(), "Fore", ["R3"]))
+    (ann, bo) = (add_excavator("ann"), add_excavator("bo"))
+    statuses = simulate(only: [], () => tasks.map_index(3, i => match i {
+      0 => merge(lead(), fore, into: hind).status()
+      1 => assign(ann, hind, "R2").status()
+      else => assign(bo, fore, "R4", joins: "R3").status()
+    }))
+
+    was_too_late = statuses == [204, 204, 404]
+    expect was_too_late or statuses == [204, 204, 204]
+    expect elements_of(hind).sorted() == ["R1", "R2", if was_too_late { "R3" } else { "R3+R4" }]
+    expect lead().get(fore).status() == 404
+  })
+}
+
+// The database's rules don't follow chains, so they wouldn't catch these.
+test "of a merge and another write that would break a chain together, one is refused" {
+  race = each(0..3)
+  with_chain(race > 0, () => {
+    record_left("tibia", [1100])
+    record_left("ulna", [710])
+    hind = propose(lead(), "Hind", if race == 1 { [] } else { ["T1"] })
+    fore = propose(lead(), "Fore", if race == 2 { [] } else { ["U1"] })
+    ann = add_excavator("ann")
+    statuses = simulate(only: [], () => tasks.map_index(2, i => match (race, i) {
+      (_, 0) => merge(ann, fore, into: hind).status()
+      (0, _) => set_chaining(true).status()
+      (1, _) => assign(lead(), hind, "T1").status()
+      else => assign(lead(), fore, "U1").status()
+    }))
+
+    expect statuses == [409, 204] or statuses == [204, if race == 2 { 404 } else { 409 }]
+    expect ann.get(hind).status() == 200
+  })
+}
+
+test "of two skeletons that are merged into each other at once, one is left with every bone" {
+  with_hind_and_fore((hind, fore) => {
+    (paths, people) = ([hind, fore], [lead(), add_excavator("ann")])
+    statuses = simulate(only: [], () => {
+      tasks.map_index(2, i => merge(people[i], paths[1 - i], into: paths[i]).status())
+    })
+
+    expect statuses.sorted() == [204, 404]
+    expect elements_of(if statuses[0] == 204 { hind } else { fore }).sorted() == ["F1", "H1"]
+    expect lead().get("/skeletons").int_at("items.size") == 1
+  })
+}
+
+test "whatever fails, a merge happens whole or not at all, and a retry finishes it" {
+  with_hind_and_fore((hind, fore) => {
+    client = lead().with_header("idempotency-key", "k")
+    reply = simulate(() => merge(client, fore, into: hind))
+
+    // A transaction whose connection has stalled holds its key until it has been idle this long.
+    wait(longest_computation)
+    if reply.end is :status(204) or lead().get(fore).status() == 404 {
+      expect elements_of(hind) == ["F1", "H1"]
+    } else {
+      expect elements_of(hind) == ["F1"] and elements_of(fore) == ["H1"]
+    }
+
+    expect merge(client, fore, into: hind).status() == 204
+    expect elements_of(hind) == ["F1", "H1"] and lead().get(fore).status() == 404
+  })
+}
+
 // ## Against a model
 
 test "the server answers drawn requests as a plain model of the dig does" (seed: u64) {

@@ -18,6 +18,7 @@ pub type Write =
   | delete_skeleton(Int)
   | assign(id: Int, label: Text, joins: Text?)
   | release(id: Int, label: Text)
+  | merge(id: Int, from: Int)
 
 // A conflict has its code.
 pub type Answer = done | invalid | not_found | conflict(Text)
@@ -95,6 +96,12 @@ pub fn Dig.write_unchecked(edit self, write: Write) -> Answer {
     :release(id, label) => {
       if @holder(label) != id { return :not_found }
       @make_loose(label)
+    }
+    :merge(id, from) => {
+      if not @skeletons.has(id) { return :not_found }
+      if from == id { return :invalid }
+      moved = @skeletons.swap_remove(from) else return :invalid
+      @skeletons[id].append(moved)
     }
   }
 

@@ -35,6 +35,9 @@ pub fn run(lead: TestClient, seed: u64) {
     write(lead, edit dig, draw_write(edit rng, dig))
     if step % 15 == 0 { compare_all(lead, dig) }
   }
+
+  // The skeletons are at their fullest now, so these merges have the most to get wrong.
+  for id in dig.skeletons.keys() { write(lead, edit dig, draw_merge(edit rng, dig, id)) }
 }
 
 // ## Drawing
@@ -69,6 +72,11 @@ fn draw_proportion(edit rng: Rng, kind: Str, to: Str) -> Write {
   :set_proportion(Tenths { kind, to, low, high })
 }
 
+fn draw_merge(edit rng: Rng, dig: Dig, id: Int) -> Write {
+  others = dig.skeletons.keys().filter(each => each != id)
+  :merge(id, pick_mostly(edit rng, others, 1 + rng.below(5)))
+}
+
 fn draw_write(edit rng: Rng, dig: Dig) -> Write {
   (kind, to) = (draw_type(edit rng), draw_type(edit rng))
   id = pick_mostly(edit rng, dig.skeletons.keys(), 1 + rng.below(5))
@@ -76,7 +84,7 @@ fn draw_write(edit rng: Rng, dig: Dig) -> Write {
   label = pick_mostly(edit rng, dig.records.keys(), new.label)
   held = dig.records.keys().filter(each => dig.holder(each) == id)
   loose = pick_mostly(edit rng, dig.records.keys().filter(each => dig.holder(each) is none), label)
-  match rng.below(42) {
+  match rng.below(46) {
     0..=2 => :set_type(kind, pick_mostly(edit rng, [kind != "cervical"], false), 1 + rng.below(2))
     3 => :delete_type(pick(edit rng, [kind, rare_type]))
     4..=7 => draw_proportion(edit rng, kind, to)
@@ -84,11 +92,12 @@ fn draw_write(edit rng: Rng, dig: Dig) -> Write {
     9..=12 => :record(new)
     13..=16 => :correct(BoneRecord { ..new, label })
     17 => :delete_bone(label)
-    18 => :propose
+    18 | 37 => :propose
     19 => :delete_skeleton(id)
     20..=21 => :release(id, pick_mostly(edit rng, held, label))
     22..=31 => :assign(id, loose, none)
     32..=33 => :set_chaining(rng.below(3) > 0)
+    34..=36 => draw_merge(edit rng, dig, id)
     else => {
       alike = held.filter(each => dig.records[each].kind == dig.records.get(loose)?.kind)
       if alike.is_empty() { return :assign(id, loose, none) }
@@ -110,6 +119,7 @@ fn write(lead: TestClient, edit dig: Dig, wanted: Write) {
   }
 
   expect answer == dig.write(wanted)
+  if answer is :done and wanted is :merge(id, _) { compare_skeleton(lead, dig, id) }
   if answer == :conflict("does_not_fit") { compare_misfit(reply, dig, wanted) }
   if answer == :conflict("contradictory_proportions") { compare_contradiction(reply, dig, wanted) }
   if answer == :conflict("not_loose") and wanted is :assign(_, label, _) {
@@ -131,7 +141,8 @@ fn compare_contradiction(reply: Reply, dig: Dig, wanted: Write) {
 data ShownMisfit is Json { skeleton: Int, bone: Text, reasons: List<ShownReason> }
 
 // A refusal's reasons are true of the dig as the write would have left it. If a write is about one
-// bone, so is its refusal, which leaves out none of that bone's clashes.
+// bone, so is its refusal, which leaves out none of that bone's clashes. A merge's is about a bone
+// that it would have moved.
 fn compare_misfit(reply: Reply, dig: Dig, wanted: Write) {
   shown = json.decode<ShownMisfit>(reply.body)
   var tried = copy dig
@@ -143,6 +154,10 @@ fn compare_misfit(reply: Reply, dig: Dig, wanted: Write) {
   (id, label) = match wanted {
     :assign(skeleton, bone, _) => (skeleton, copy bone)
     :correct(new) => (dig.holder(new.label) else panic("a loose bone was refused"), copy new.label)
+    :merge(skeleton, from) => {
+      expect dig.holder(shown.bone) == from
+      (skeleton, copy shown.bone)
+    }
     else => return
   }
 
@@ -170,6 +185,7 @@ fn send(lead: TestClient, dig: Dig, wanted: Write) -> Reply {
     :assign(id, label, joins) =>
       lead.post("/skeletons/{id}/bones", body.put("label", label).put("joins", joins).finish())
     :release(id, label) => lead.delete("/skeletons/{id}/bones/{label}")
+    :merge(id, from) => lead.post("/skeletons/{id}/merge", body.put("from", from).finish())
   }
 }
 

@@ -75,7 +75,7 @@ If it takes a chain to rule out a reason's bones, it also has `through`: the typ
 Lists of accounts, bones, skeletons, candidates and exclusions come in pages. They take `limit`, and if a reply has `next`, pass that as `after`. A write that's sent again with the same `Idempotency-Key` header isn't done twice. A request for a token is the exception, and always gets a new one.
 
 ## Speed
-With chaining on, 200 types, 50,000 bones and 50 skeletons of 100, a request takes up to about 0.3 s. With every quota full, showing or searching a skeleton may take 10 s, and turning chaining on or setting a proportion 15 s. Those two hold up other requests, and can take over a minute if others keep writing. A request may take ten minutes before it's given up on.
+With chaining on, 200 types, 50,000 bones and 50 skeletons of 100, a request takes up to about 0.3 s. With every quota full, showing, searching or merging skeletons may take 10 s, and turning chaining on or setting a proportion 15 s. Those three writes hold up other requests, and can take over a minute if others keep writing. A request may take ten minutes before it's given up on.
 
 A reason spells out its chain, so with chains of hundreds of types, a page of exclusions can be over 2 GB. Pass a smaller `limit` then.
 

@@ -49,6 +49,7 @@ def count_exclusions():
 
 def fill_skeletons(pieces, assigned):
     sql(f"""truncate bone;
+            insert into skeleton select n, n from generate_series(1, 1000) n on conflict do nothing;
             insert into bone select lpad(n::text, 40, '0'), n % 500 + 1, 'left', 1000, false, 'adult', 0,
               case when n < {assigned} then n / {pieces} + 1 end, case when n < {assigned} then n end
               from generate_series(0, 49999) n""")
@@ -58,7 +59,6 @@ def run(limits, order):
     slowly(204, "PUT", "/chaining", {"is_on": False})
     sql(f"""truncate bone; delete from skeleton; delete from bone_type;
             insert into bone_type select n, lpad(n::text, 60, '0'), true, 200 from generate_series(1, 500) n;
-            insert into skeleton select n, n from generate_series(1, 1000) n;
             insert into proportion select a, b, {limits}
               from generate_series(1, 500) a, generate_series(1, 500) b where a > b order by {order} limit 5000""")
     for pieces in [50, 1000]:
@@ -67,6 +67,12 @@ def run(limits, order):
         slowly(204, "PUT", "/chaining", {"is_on": True})
     slowly(204, "PUT", f"/proportions/{any_proportion()}", {"min": 0.5, "max": 2})
     slowly(204, "PUT", f"/bone-types/{name(1)}", {"is_paired": True, "count": 199})
+
+    fill_skeletons(500, 50000)
+    slowly(204, "POST", "/skeletons/1/merge", {"from": 2})
+    slowly(204, "POST", "/skeletons/1000/merge", {"from": 1})
+    statuses = at_once([("POST", f"/skeletons/{n}/merge", {"from": n + 1}) for n in range(3, 19, 2)])
+    assert statuses == [204] * 8, statuses
 
     fill_skeletons(1000, 984)
     assigning = [("POST", "/skeletons/1/bones", {"label": label(n)}) for n in range(984, 1000)]
@@ -100,8 +106,21 @@ def turn_on_while_digging():
     assert turning_on.result()[0] == 204, turning_on.result()
 
 
+# So do an excavator's writes to a skeleton that another is being merged into.
+def merge_while_digging():
+    fill_skeletons(500, 50000)
+    with ThreadPoolExecutor(1) as pool:
+        merging = pool.submit(expect, 204, "POST", "/skeletons/1/merge", {"from": 2}, within=300)
+        while not merging.done():
+            assert call("DELETE", f"/skeletons/1/bones/{label(0)}")[0] == 204
+            assert call("POST", "/skeletons/1/bones", {"label": label(0)})[0] == 204
+    merging.result()
+    assert len(slowly(200, "GET", "/skeletons/1")["elements"]) == 1000
+
+
 with running_server():
     for title, shape in SHAPES.items():
         print(f"Proportions: {title}", flush=True)
         run(*shape)
     turn_on_while_digging()
+    merge_while_digging()

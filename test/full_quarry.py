@@ -71,6 +71,21 @@ def many_excavators():
     assert expect(200, "GET", "/minimum")["animals"] == 40
 
 
+def merge_while_assigning():
+    for _ in range(20):
+        into, other = (call("POST", "/skeletons", {"name": name})[1]["id"] for name in ["into", "other"])
+        targets = [into, other, other, into, other]
+        calls = [("POST", f"/skeletons/{target}/bones", {"label": label(100 + n)}) for n, target in enumerate(targets)]
+        calls.insert(2, ("POST", f"/skeletons/{into}/merge", {"from": other}))
+        statuses = at_once(calls)
+
+        # An assignment may come too late for the other skeleton. Every one that was accepted stands.
+        held = len(call("GET", f"/skeletons/{into}")[1]["elements"])
+        assert held >= 2 and statuses == [204] * (1 + held) + [404] * (5 - held), statuses
+        assert call("DELETE", f"/skeletons/{into}")[0] == 204
+    sql("alter sequence skeleton_id_seq restart 2")
+
+
 def many_accounts():
     # Accounts have no quota.
     sql("""insert into account (name, role, token_hash)
@@ -118,6 +133,14 @@ def full_quarry():
     assert expect(409, "PUT", "/proportions/t499/t500", {"min": 1, "max": 2})["code"] == "full"
     expect(204, "POST", "/skeletons/1/bones", {"label": label(1000)})
     assert expect(409, "POST", "/skeletons/1/bones", {"label": label(1001)})["code"] == "full"
+
+    # A merge may fill a skeleton, and no more.
+    expect(204, "POST", "/skeletons/2/bones", {"label": label(1001)})
+    assert expect(409, "POST", "/skeletons/2/merge", {"from": 1})["code"] == "full"
+    expect(204, "DELETE", f"/skeletons/1/bones/{label(1000)}")
+    expect(204, "POST", "/skeletons/1/merge", {"from": 2})
+    sql("insert into skeleton values (2, '2')")
+
     assert len(expect(200, "GET", "/proportions")["items"]) == 5000
     assert len(expect(200, "GET", "/bones?type=t2")["items"]) == 200
     assert len(expect(200, "GET", "/skeletons/1")["elements"]) == 1000
@@ -166,7 +189,7 @@ def quick_writes(pieces, types):
     is_joined = pieces > 199 * types
     sql(f"""truncate bone;
             update bone_type set count = 200;
-            insert into skeleton values (2, '2') on conflict do nothing;
+            insert into skeleton values (2, '2'), (3, '3') on conflict do nothing;
             insert into bone select lpad(n::text, 40, '0'), n % {types} + 1, 'left', 1000, {is_joined},
               'adult', 0, n / {pieces} + 2, {f"n % {types}" if is_joined else "n"}
               from generate_series(0, 48999) n where n % {types} + 1 in (select id from bone_type)""")
@@ -185,6 +208,7 @@ def quick_writes(pieces, types):
     expect(204, "POST", "/skeletons/2/bones", {"label": label(0)})
     expect(204, "DELETE", f"/bones/{label(0)}")
     expect(204, "DELETE", "/skeletons/2")
+    expect(204, "POST", "/skeletons/1000/merge", {"from": 3})
 
 
 def chained_dig(to_neighbor):
@@ -220,6 +244,10 @@ def chained_dig(to_neighbor):
     excluded = quickly(200, "GET", "/skeletons/1/exclusions")["items"]
     assert [len(each["reasons"]) for each in excluded] == [100] * 100
 
+    # Skeleton 2 has the other hundred types, and skeleton 3 the same as skeleton 1.
+    quickly(204, "POST", "/skeletons/1/merge", {"from": 2})
+    assert quickly(409, "POST", "/skeletons/1/merge", {"from": 3})["code"] == "does_not_fit"
+
 
 def wait_until_up():
     for _ in range(300):
@@ -244,6 +272,7 @@ def running_server():
 if __name__ == "__main__":
     with running_server():
         many_excavators()
+        merge_while_assigning()
         many_accounts()
         full_quarry()
         for pieces, types in [(1000, 1), (1000, 10), (1000, 100), (500, 500), (100, 100), (50, 1)]:

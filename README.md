@@ -81,31 +81,34 @@ A reason spells out its chain, so with chains of hundreds of types, a page of ex
 
 ## What's proved, and what's tested
 ### Proved
-These hold of the functions that apply the rules, for all bones and proportions. With chaining on, lengths are judged by the limits that were found for the chains. Finding those is only tested.
+These hold of the functions that apply the rules, for all bones and proportions. The next section says what that leaves out.
 
 Skeletons:
 - A skeleton never holds more of a bone than one animal has, in all or on one side. Only fragments that could be one bone share a place.
-- Every two bones in a skeleton are compatible: they're from one layer, their maturities aren't known to differ, and their lengths are in proportion.
+- Every two bones in a skeleton are compatible: they're from one layer, their maturities aren't known to differ, and their lengths meet any proportion between their two types. With chaining on, they also meet the chain that was found between those types.
 - A skeleton takes any new bone that would keep those rules. The bone goes in the place that was asked for, and nothing else changes. A refusal changes nothing.
-- A broken bone is never too short, and breaking a bone never separates it from one that it belonged with.
+- A broken bone is never too short. Two compatible bones would still be compatible if one of them broke.
 
-Candidates and exclusions:
-- A bone is too long for one of a skeleton's bones exactly when it's above the greatest length worked out for its type, and too short exactly when it's whole and below the least. Leaving those out of a gap is only tested.
-- A bone is a candidate exactly when the skeleton would accept it in some place, and `has_empty_place` and `could_join` give just those places. Any other bone gets at least one reason.
-- A reason about layer, maturity or length is true of each bone that it cites, and no bone that clashes in one of those ways is left out. A reason about length cites bones of just one type. That's about which bones are cited: a message's words are only tested.
-- An excluded bone gets `no_room` exactly when it has no place. That cites at least one of the skeleton's bones, and only ones of the same type.
-- Of the bones that were read, a page holds the first that are wanted, up to its limit. It has a `next` exactly when there are more.
+Gaps, candidates and exclusions:
+- The least and greatest lengths worked out for a gap are exact. A bone is too long for the skeleton just when it's above the greatest, and too short just when it's whole and below the least.
+- A bone is a candidate exactly when it could go somewhere in the skeleton and keep the rules above. `has_empty_place` and `could_join` give just those places, and fragments that are already joined go by one of their labels. Any other bone gets at least one reason.
+- Every bone that clashes with an excluded one, by layer, maturity or length, is found, and no other is blamed for it. A reason about length cites bones of one type.
+- An excluded bone is found to have no room exactly when there's no empty place for it and no fragment that it could join. At least one of the skeleton's bones is then cited, and only ones of its type.
+- A page of candidates holds the first ones among the bones that were read, up to its limit, and has a `next` exactly when there are more. So does a page of exclusions.
 
 The minimum:
-- It's never too high. However the bones are shared out among skeletons, and whichever fragments are joined, it takes at least that many. It only cites recorded bones. Each group has at least one, and is of one type and layer, and no two in it could be one bone.
-- It's as high as repeated bones can show. No other groups add up to more, where a group is bones of one type and layer of which no two could be one bone, and no animal could have bones in two groups.
-- So that many animals have room for a layer's whole bones of any type, on each side and in all, and it's never 0 if there's a bone.
+- It's never too high, under the rules above. However the bones are shared out among skeletons, and whichever fragments are joined, it takes at least that many. Those rules give an animal one layer, so a carcass that's recorded in two counts twice.
+- Its evidence is groups of recorded bones. A group has one or more bones of one type and layer, and no two of them could be one bone. No animal could have bones in two groups.
+- No other choice of such groups adds up to more animals.
+- It's enough animals for a layer's whole bones of any one type, on each side and in all. It's never 0 if there's a bone.
 
 ### Where the proofs stop
-- They begin at the values that a route has read, and end at the answer that it's given. They don't cover SQL, which rows a route picks, what it saves, or the JSON that it sends.
+- What goes into those functions is only tested: the SQL, which rows a route picks, building a skeleton from them, and finding the place that `joins` names. So is finding the chains, and looking up their limits.
+- What's done with their answers is only tested: saving them, and making the gaps, reasons and evidence in a reply. That includes whether every reason that was found is sent, with the right `code` and `message`.
+- They leave out the quotas. A skeleton that has 1,000 pieces still lists candidates, but assigning one gets a 409, `full`.
 - They cover the calls that return, and don't show that a call can't panic or run out of time.
-- The minimum's upper bound, what's proved of the bones that it cites, and its room for whole bones all suppose that no two bones have one label. The database sees to that.
-- The minimum isn't proved to be enough animals for all of the bones. Where sides or maturities are unknown, it may not be.
+- What's proved of the minimum supposes that no two bones have one label. The database sees to that.
+- The minimum isn't proved to be enough animals for all of the bones. It may not be, where sides or maturities are unknown, or where proportions keep bones apart.
 
 ### Checked at run time
 - At each commit, the database refuses a write that would leave a skeleton with too many of a bone, joined pieces that couldn't be one bone, two layers, two known maturities, or lengths that break a direct proportion. It doesn't follow chains, which only the routes check. It also refuses a side that doesn't suit a bone's type. That holds whichever route writes, but the SQL of those rules is only tested.
@@ -118,7 +121,7 @@ The minimum:
 - That the routes read, save and reply as they should, and accept what's valid. Drawn sequences of writes go to the server and to a plain model, and the replies, bones, gaps, candidates and exclusions have to agree, page by page. For the minimum, that test only shows that the route gives the proved function's answer for all of the bones.
 - That the chain found between two types is the tightest, that its arithmetic is exact, and that a contradiction is found just when there's a loop that can't be met, and names one. They're compared with trying every chain.
 - That while chaining is on, a bone's length fits exactly when the skeleton could still be completed. It's compared with a model that looks for the missing lengths, and follows no chains.
-- That the minimum is enough animals when every side and maturity is known. It's compared with a brute-force search.
+- That the minimum is enough animals when every side and maturity is known, and proportions are left aside. It's compared with a brute-force search.
 - That a reason's message and `through`, and a group's message and fields, are true of every bone that they cite. They're compared with a plain model, for generated bones and for the replies to the drawn writes.
 - The codes of reasons, which bone a refusal is about, and just which bones a `no_room` or a `not_one_bone` cites.
 - Who may use each route, that only an account's newest token works, that a retry isn't done twice, and that simultaneous requests can't break a skeleton.

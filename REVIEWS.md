@@ -38,3 +38,28 @@ I read each sentence against its claims, and corrected these:
 - The minimum is "never too high" only under the dig's rules, such as one layer to an animal (4), and it isn't always "as high as repeated bones can show" (5).
 - The claims about reasons take the codes from the same function as the code does, so swapping `too_long` and `too_short` would leave them true. And all that's claimed of an exclusion's final list of reasons is that it isn't empty.
 - The proofs were said to reach from a route's input to its answer. But nothing is claimed of building a skeleton from its rows, finding the place that `joins` names, or making a gap, a refusal or a group of the minimum's evidence.
+
+## 2027-01-08, second review, at f1aaf47
+I looked where the review above didn't, and found no new bug. Its slow search is still there, and took 26 s.
+
+### For the owner to decide
+I saw each of these. None is counted as a bug, since the documents name the gap, or an owner could fairly want it. The numbers go on from those above.
+
+Items 9 and 10 need a quarry where a write takes seconds. Mine had the 500 types and 5,000 proportions of the last shape in slow/long_chains.py, and a skeleton with a fragment of each type.
+
+9. **A write that has begun is saved even after its account is closed.** With chaining on, an excavator started a merge, and a lead closed their account a second later. That got 204, and both skeletons were still listed. Six seconds later the merge got 204, and one skeleton was gone. A closed lead's `PUT /chaining` and a demoted lead's proportion were saved in the same way. NOTES.md says that a write "still on its way" gets a 401 or 403, which only holds until the write begins. Should closing an account stop such a write, or wait for it?
+10. **One excavator can hold up the service, and their own closing.** With chaining on, a merge took 6 s to be refused for `other_layer`, and `GET /healthz` gave 503 for five of them. A monitor could take the server for dead. With 16 to 64 of those merges sent over and over, closing that account took 4 to 62 s, and in two of four runs got a 503 first. README.md says that merges hold up other requests, but doesn't mention the health check. Should one caller's slow writes be limited?
+11. **Deleting a type that has no bones cuts the chains through it, with no warning.** With chaining on, humerus/femur 0.7 to 0.9 and tibia/femur 0.55 to 0.65, a humerus of 800 mm rules out a tibia of 1,300. `DELETE /bone-types/femur` gets 204, both proportions are gone, and the tibia is a candidate. NOTES.md says that they're deleted, but a type without bones now matters. Should this be refused while the type has proportions?
+12. **An older build that's left running can make a skeleton unreadable.** README.md says to stop it first, but nothing enforces that. After the new build had turned chaining on, the one at ef4e44b still put that tibia beside that humerus. The new one then gave 409 for the skeleton, its candidates and its exclusions, until the tibia was made loose. When the old one set tibia/humerus to 2 to 3, showing the skeleton panicked and got a 500, until that proportion was deleted.
+13. **A filter that a route doesn't have is ignored.** With one bone in layer 3 and one in layer 4, `GET /minimum?layer=4` gives the whole quarry's 2 animals. `GET /bones` does take `layer`, so that's an easy slip, and `GET /bones?tpye=femur` lists every bone. An unknown field in a body gets a 400. Should one in a query too?
+14. **Some proportions take up to twice README.md's times.** Take 500 types, each 0.997 to 1.003 of the one before, and 4,500 random pairs that are d apart, for d up to 100, each 1/1.006^d to 1.006^d. With a fragment of each type in one skeleton, turning chaining on took 21 to 25 s, where README.md says 15 s. Showing the skeleton took 19 s, where it says 10 s. A real dig is unlikely to have these.
+
+### What I tried
+All of it was on Postgres 15, against the program from `stet build` or `stet release`.
+
+- **Long chains.** 68 drawn digs of 20 to 60 types, with chaining on, exact ties, fixed ratios and lengths from 1 to 20,000 mm, against a new model in exact fractions. They agreed on 9,600 assignments, 136 merges, 20,000 gaps and the bones of 378,000 reasons. Each of 339 contradictions named a loop that can't be met. In a tenth of the reasons I checked that `through`, of up to 45 types, was the tightest chain. I also timed 20 more shapes of proportions, with 170 or 500 types.
+- **A lead's writes in races.** 150,000 requests, twelve at a time on two copies: chaining, proportions, counts and deleted types, against assignments, corrections and reads. None got a 5xx, and no skeleton broke a chain in the 2,160 rounds that ended with chaining on.
+- **A quarry filled through the routes.** 49,000 bones from empty, by 1 to 128 callers at once, with the database's rules on and no `analyze` by hand. All were accepted, the slowest in 8 s, and searches and a merge then took under 0.3 s.
+- **Upgrades and backups.** Digs made by the builds at 851d012 and ef4e44b, opened by two new copies at once. Bones, joins, searches, tokens and idempotency keys were kept, and the old builds wouldn't start again. After `pg_dump` and `pg_restore` the replies were the same, and the database still refused two layers in a skeleton. A token that was replaced on one copy failed at once on the other.
+- **A page of exclusions while it's being sent.** It was 103 MB. Sixty slow readers held up nobody, and deleting the skeleton didn't cut it short. Closing the reader's account, or SIGTERM, reset the connection within 20 s, so a partial page didn't look whole.
+- **Odd requests.** Corrections with nulls, wrong shapes and other content types, one list's cursor in another, HEAD, HTTP/1.0, and one idempotency key sent 32 times by 16 callers at once.

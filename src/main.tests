@@ -307,6 +307,45 @@ test "a write that was held back gets no rights that its caller has since lost" 
   })
 }
 
+test "writes that were held back get 401 once their token is replaced" {
+  held = [
+    ("/accounts/2/token", `{}`),
+    ("/accounts", `{"name":"Ana again","role":"lead"}`),
+    ("/skeletons", `{"name":"A"}`),
+  ]
+  with_server(() => {
+    ana = add_account("Ana", "lead")
+    replies = tasks.map_index(4, i => {
+      if held.get(i) is some((path, body)) { return ana.with_slow_body(1s).post(path, body) }
+      wait(300ms)
+      lead().post("/accounts/2/token", "")
+    })
+
+    expect replies.map(reply => reply.status()) == [401, 401, 401, 201]
+    accounts = with_token("Ana", replies[3].text_at("token")).get("/accounts")
+    expect accounts.int_at("items.size") == 2 and accounts.int_at("items.1.token_by") == 1
+    expect lead().get("/skeletons").int_at("items.size") == 0
+  })
+}
+
+test "a lead may replace their own token, keep their keys, and demote or close themselves" {
+  with_server(() => {
+    first = add_account("Ana", "lead")
+    proposed = first.with_header("idempotency-key", "k").post("/skeletons", `{"name":"A"}`)
+    expect proposed.status() == 201
+
+    second = issue_token(first, 2, "Ana")
+    expect first.get("/skeletons").status() == 401
+    repeated = second.with_header("idempotency-key", "k").post("/skeletons", `{"name":"A"}`)
+    expect repeated.status() == 201 and repeated.body == proposed.body
+    expect second.get("/skeletons").int_at("items.size") == 1
+
+    expect set_role(second, 2, "excavator").status() == 204
+    expect set_role(lead(), 2, "lead").status() == 204
+    expect second.delete("/accounts/2").status() == 204
+  })
+}
+
 // ## Bones
 
 // Starts the server with three bone types, and gives the scene an excavator.

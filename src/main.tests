@@ -9,6 +9,7 @@ import server/scenarios { Reply, TestClient, anonymous, as_user, start, wait }
 import server/test_db
 import ./drawn_accounts
 import ./drawn_requests
+import ./lost_access { Loss }
 
 with scenarios
 
@@ -326,6 +327,12 @@ test "writes that were held back get 401 once their token is replaced" {
     expect accounts.int_at("items.size") == 2 and accounts.int_at("items.1.token_by") == 1
     expect lead().get("/skeletons").int_at("items.size") == 0
   })
+}
+
+// The library signs a caller in again if their request has waited for 3 s.
+test "no write outlasts its caller's access, however long its body takes" {
+  (loss, time) = (each(Loss.all), each(1s, 5s))
+  with_server(() => lost_access.run(lead(), loss, :slow_body(time)))
 }
 
 test "a lead may replace their own token, keep their keys, and demote or close themselves" {

@@ -43,5 +43,6 @@
 - Anyone on the team may correct any bone, and change or delete any skeleton. Deleting a bone takes it out of its skeleton.
 - Account 1 is always an open lead. Any other lead may demote or close themselves.
 - Closing or demoting a lead leaves the accounts that they added, and the tokens that they issued, as they are. The list shows which those are, unless they're from before it kept track.
-- A write that's still on its way when its account is closed or demoted gets the 401 or 403 that a new one would, or a 503 if it took seconds to arrive. A write that's repeated under its `Idempotency-Key` after a demotion is refused, and isn't done twice.
+- A write that's still on its way when its token is replaced, or its account is closed or demoted, gets the 401 or 403 that a new one would. After a demotion it gets a 503 if it took seconds to arrive.
+- An `Idempotency-Key` belongs to an account, and outlasts its token. A write that's repeated under its `Idempotency-Key` after a demotion is refused, and isn't done twice.
 - The quotas are 50,000 bones, 500 types, 5,000 proportions, 1,000 skeletons and 1,000 pieces in a skeleton. A write past one gets a 409 with the code `full`.

@@ -114,7 +114,7 @@ The minimum:
 - At each commit, the database refuses a write that would leave a skeleton with too many of a bone, joined pieces that couldn't be one bone, two layers, two known maturities, or lengths that break a direct proportion. It doesn't follow chains, which only the routes check. It also refuses a side that doesn't suit a bone's type. That holds whichever route writes, but the SQL of those rules is only tested.
 - The database keeps labels unique, and a bone in one skeleton.
 - The database refuses to give a closed account a token or to open it again, and to close or demote account 1.
-- Each write reads its caller's account again in its own transaction, and is refused if that has been closed or no longer has the role. That doesn't notice a token that was replaced while the write was on its way, so close the account of someone who leaves.
+- Each write reads its caller's account again in its own transaction, and is refused if that has been closed, has another token or no longer has the role.
 - A stored skeleton is built again by the proved functions when it's shown, searched, added to or merged into, and when one of its bones is corrected. For a new, moved or corrected bone, that uses just the chains to its type. When a count or a proportion is set, it's done for its bones of those types. When chaining is turned on, or a proportion is set while it's on, it's done for every bone of every skeleton.
 
 ### Only tested

@@ -14,35 +14,51 @@ import server/verbs
 
 // ## Callers
 
+// An account, and the token that signed in to it. ADMIN_TOKEN isn't stored, so it has no hash.
+pub type Identity { account_id: Int, token_hash: [u8; 32]? }
+
+pub type Router = http.Router<Identity>
+
 // This is for routes that only read. Any that writes takes a Writer or a Lead.
-pub type Member = SignedIn<Text>
+pub type Member = SignedIn<Identity>
 
-// An account can be closed or demoted between signing in and the request's transaction, so these
-// two read it again there. Otherwise a lead could undo a demotion, by keeping a request on its way.
+// Access can be taken away between signing in and the request's transaction, so these two read the
+// account again there. Otherwise a lead could undo that, by keeping a request on its way.
 pub check Writer {}
-pub check Lead { staff: Staff<Text> }
+pub check Lead { staff: Staff<Identity> }
 
-pub Writer is verbs.Caller<Text> {
-  checks = ["open"]
-  fn admit(take by: SignedIn<Text>, _given: (), edit tx: Tx) -> Writer {
+pub Writer is verbs.Caller<Identity> {
+  checks = ["open", "newest token"]
+  fn admit(take by: SignedIn<Identity>, _given: (), edit tx: Tx) -> Writer {
     _ = current_role(by, edit tx)
     Writer {}
   }
 }
 
-pub Lead is verbs.Caller<Text> {
-  checks = ["open", "lead"]
-  fn admit(take by: Staff<Text>, _given: (), edit tx: Tx) -> Lead {
+pub Lead is verbs.Caller<Identity> {
+  checks = ["open", "newest token", "lead"]
+  fn admit(take by: Staff<Identity>, _given: (), edit tx: Tx) -> Lead {
     if current_role(http.caller_of_staff(by), edit tx) is not :lead { fail error.forbidden() }
     Lead { staff: by }
   }
 }
 
-// Fails with 401 if the account has been closed.
-fn current_role(caller: SignedIn<Text>, edit tx: Tx) -> Role {
-  tx.one<Role>("select role from {Accounts.readable(caller.owner())} where not is_closed")
-    else fail error.new(401, "your account is closed")
+// Fails with 401 if the account has been closed, or its token replaced.
+fn current_role(caller: SignedIn<Identity>, edit tx: Tx) -> Role {
+  tx.one<Role>("""
+    select role from {Accounts.readable(caller.owner())}
+    where not is_closed and token_hash is not distinct from {caller.id.token_hash}
+    """)
+    else fail token_ended()
 }
+
+// The same, outside any transaction.
+pub fn Identity.role_now(self) -> Role {
+  hash = @token_hash else return :lead
+  owner_of(hash)?.role else fail token_ended()
+}
+
+fn token_ended() -> error.Error { error.new(401, "your token no longer works") }
 
 // In order of rank, since the library knows a role by its number.
 pub type Role = excavator | lead
@@ -54,25 +70,31 @@ pub const admin_id = 1
 
 data TokenOwner is Row { id: Int, role: Role }
 
+fn owner_of(token_hash: [u8; 32]) -> TokenOwner? {
+  Accounts.whole().find_by_token<TokenOwner>("token_hash", token_hash)
+}
+
 // The admin's token is a setting. Every other is stored, as its hash.
-pub fn sign_in(request: http.SignInRequest, admin_token: keys.Key) -> auth.SignIn<Text> {
+pub fn sign_in(request: http.SignInRequest, admin_token: keys.Key) -> auth.SignIn<Identity> {
   proof = auth.verify_key("ADMIN_TOKEN", request.bearer(), admin_token) catch e {
     return auth.key_unavailable(e)
   }
 
   if proof is not none {
-    return auth.by_proof_lookup(proof, _ => :found("{admin_id}", Int(Role.lead)))
+    admin = Identity { account_id: admin_id, token_hash: none }
+    return auth.by_proof_lookup_with_id(proof, _ => :found(admin, Int(Role.lead)), account_of)
   }
 
-  auth.by_hash(request.bearer(), hash => {
-    owner = Accounts.whole().find_by_token<TokenOwner>("token_hash", hash) else return :unknown
-    :found("{owner.id}", Int(owner.role))
-  })
+  auth.by_hash_with_id(request.bearer(), token_hash => {
+    owner = owner_of(token_hash) else return :unknown
+    :found(Identity { account_id: owner.id, token_hash }, Int(owner.role))
+  }, account_of)
 }
 
-pub fn account_id(lead: Lead) -> Int {
-  lead.staff.id.to_int() else panic("sign_in gives an account's id")
-}
+// Idempotency keys go by this, so they outlast a token.
+fn account_of(caller: Identity) -> Text { "{caller.account_id}" }
+
+pub fn account_id(lead: Lead) -> Int { lead.staff.id.account_id }
 
 // ## Tables
 

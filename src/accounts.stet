@@ -10,7 +10,7 @@ import server/row
 import server/verbs { Verbs }
 import ./access { Lead, Role }
 
-pub fn add_routes(edit router: http.Router<Text>) {
+pub fn add_routes(edit router: access.Router) {
   router.query("GET /accounts", list_accounts)
   router.change("POST /accounts", add_account)
   router.change("PATCH /accounts/:id", change_role)

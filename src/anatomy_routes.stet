@@ -3,7 +3,6 @@ import error
 import json { Json }
 import sql { Row }
 import server/db { Tx }
-import server/http
 import server/row
 import server/verbs { Verbs }
 import ./access { Lead, Member }
@@ -14,7 +13,7 @@ import ./quarry
 const max_bone_types = 500
 const max_proportions = 5000
 
-pub fn add_routes(edit router: http.Router<Text>) {
+pub fn add_routes(edit router: access.Router) {
   router.read("GET /bone-types", list_bone_types)
   router.change("PUT /bone-types/:name", set_bone_type)
   router.change("DELETE /bone-types/:name", delete_bone_type)

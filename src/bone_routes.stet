@@ -16,7 +16,7 @@ import ./views { BoneRecord }
 
 const max_bones = 50_000
 
-pub fn add_routes(edit router: http.Router<Text>) {
+pub fn add_routes(edit router: access.Router) {
   router.query("GET /bones", list_bones)
   router.change("POST /bones", record_bone)
   router.query("GET /bones/:label", show_bone)

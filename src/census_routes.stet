@@ -8,7 +8,7 @@ import ./bones { Bone, Label, Layer, Side, TypeName }
 import ./census { Repeat }
 import ./quarry
 
-pub fn add_routes(edit router: http.Router<Text>) { router.read("GET /minimum", show_minimum) }
+pub fn add_routes(edit router: access.Router) { router.read("GET /minimum", show_minimum) }
 
 // There's no `side` if both sides were counted together.
 data Citation {

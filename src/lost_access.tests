@@ -106,6 +106,6 @@ fn send_late(caller: TestClient, sent: Write, delay: Delay, meanwhile: concurren
 
 // All that's stored, apart from that account.
 fn rows_apart_from(id: Int) -> List<Text> {
-  rows = test_db.read_rows().filter(row => not (row.table == "account" and row.key == "{id}"))
+  rows = test_db.read_rows().filter(row => not (row.table == "account" and row.key == "({id})"))
   rows.map(row => "{row.table} {row.key} {row.value}")
 }

@@ -12,6 +12,7 @@ import ./access { Role }
 import ./accounts
 import ./anatomy_routes
 import ./database
+import ./gate
 import ./census_routes
 import ./search_routes
 import ./reasons
@@ -20,7 +21,7 @@ import ./bone_routes
 
 const longest_computation = 60s
 
-fn add_routes(edit router: http.Router<Text>) {
+fn add_routes(edit router: access.Router) {
   accounts.add_routes(edit router)
 
   // In a full quarry a request may be slow, and it's better for it to wait than to fail.
@@ -71,6 +72,7 @@ fn main() {
         request => access.sign_in(request, admin_token),
         reasons.respond,
         add_routes,
+        order: gate.InOrder {},
       )
     }
   })

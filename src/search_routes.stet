@@ -13,7 +13,7 @@ import ./skeleton { Skeleton }
 import ./verdicts
 import ./views { BoneRecord }
 
-pub fn add_routes(edit router: http.Router<Text>) {
+pub fn add_routes(edit router: access.Router) {
   router.read("GET /skeletons/:id/candidates", list_candidates)
   router.stream("GET /skeletons/:id/exclusions", list_exclusions)
 }

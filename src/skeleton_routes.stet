@@ -17,7 +17,7 @@ import ./views { BoneRecord }
 const max_skeletons = 1000
 const max_pieces = 1000
 
-pub fn add_routes(edit router: http.Router<Text>) {
+pub fn add_routes(edit router: access.Router) {
   router.read("GET /skeletons", list_skeletons)
   router.change("POST /skeletons", propose_skeleton)
   router.read("GET /skeletons/:id", show_skeleton)

@@ -55,12 +55,16 @@ def fill_skeletons(pieces, assigned):
               from generate_series(0, 49999) n""")
 
 
-def run(limits, order):
+def fill_proportions(limits, order):
     slowly(204, "PUT", "/chaining", {"is_on": False})
     sql(f"""truncate bone; delete from skeleton; delete from bone_type;
             insert into bone_type select n, lpad(n::text, 60, '0'), true, 200 from generate_series(1, 500) n;
             insert into proportion select a, b, {limits}
               from generate_series(1, 500) a, generate_series(1, 500) b where a > b order by {order} limit 5000""")
+
+
+def run(limits, order):
+    fill_proportions(limits, order)
     for pieces in [50, 1000]:
         fill_skeletons(pieces, 50000)
         slowly(204, "PUT", "/chaining", {"is_on": False})
@@ -118,7 +122,38 @@ def merge_while_digging():
     assert len(slowly(200, "GET", "/skeletons/1")["elements"]) == 1000
 
 
+# Each write takes seconds here, and its caller loses their access one second into it.
+def lose_access_while_writing():
+    fill_proportions(*SHAPES["long products, and then thousands of ties"])
+    slowly(204, "PUT", "/chaining", {"is_on": True})
+    merge = ("POST", "/skeletons/1/merge", {"from": 2})
+    setting = ("PUT", f"/proportions/{any_proportion()}", {"min": 0.5, "max": 2})
+    for role, write, (method, suffix, body), refusal in [
+        ("excavator", merge, ("DELETE", "", None), 401),
+        ("excavator", merge, ("POST", "/token", None), 401),
+        ("lead", setting, ("PATCH", "", {"role": "excavator"}), 403),
+    ]:
+        sql("""truncate bone; insert into skeleton values (1, '1'), (2, '2') on conflict do nothing;
+               insert into bone select 'L' || n, n, 'left', 1000, true, 'adult', 0, 2, n from generate_series(1, 500) n;
+               insert into bone values ('R1', 1, 'right', 1000, true, 'adult', 0, 1, 1)""")
+        account = "/accounts/{id}".format(**call("POST", "/accounts", {"name": "Ana", "role": role})[1])
+        token = call("POST", f"{account}/token")[1]["token"]
+        before = skeletons_and_proportions()
+        with ThreadPoolExecutor(1) as pool:
+            writing = pool.submit(call, *write, token)
+            time.sleep(1)
+            slowly(201 if suffix else 204, method, account + suffix, body)
+            when_answered = skeletons_and_proportions()
+        assert skeletons_and_proportions() == when_answered, f"{write} was saved too late"
+        assert writing.result()[0] == (refusal if when_answered == before else 204), writing.result()
+
+
+def skeletons_and_proportions():
+    return call("GET", "/skeletons"), call("GET", "/proportions")
+
+
 with running_server():
+    lose_access_while_writing()
     for title, shape in SHAPES.items():
         print(f"Proportions: {title}", flush=True)
         run(*shape)

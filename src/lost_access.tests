@@ -1,5 +1,6 @@
 // Sends every write that the server has, and takes its caller's access away before it's finished.
 import tasks
+import server/db
 import server/scenarios { Reply, TestClient, as_user, wait }
 import server/test_db
 
@@ -91,17 +92,44 @@ fn take_access(admin: TestClient, id: Int, loss: Loss) {
 
 fn send_late(caller: TestClient, sent: Write, delay: Delay, meanwhile: concurrent fn()) -> Reply {
   :slow_body(time) = delay
-  replies = tasks.map_index(2, i => {
-    if i == 0 {
-      return some(caller.with_slow_body(time).call(sent.method, sent.path, sent.body))
-    }
+  send_beside(
+    () => caller.with_slow_body(time).call(sent.method, sent.path, sent.body),
+    () => {
+      wait(500ms)
+      meanwhile()
+    },
+  )
+}
 
-    wait(500ms)
-    meanwhile()
+fn send_beside(send: concurrent fn() -> Reply, other: concurrent fn()) -> Reply {
+  replies = tasks.map_index(2, i => {
+    if i == 0 { return some(send()) }
+    other()
     none
   })
 
   replies[0] else panic("the first task sent it")
+}
+
+// Computing takes none of a test's time. So this keeps a write in its transaction by locking the
+// quarry's tables, until `meanwhile` has returned.
+pub fn send_stalled(send: concurrent fn() -> Reply, meanwhile: concurrent fn()) -> Reply {
+  send_beside(
+    () => {
+      wait(100ms)
+      send()
+    },
+    () => {
+      with db.Pool = db.new_pool(), db.Db = test_db.of_scene() {
+        db.transaction_no_retry(tx => {
+          tx.execute("lock table bone, bone_type, chaining, proportion, skeleton")
+          wait(1s)
+          meanwhile()
+          tx.rollback()
+        })
+      }
+    },
+  )
 }
 
 // All that's stored, apart from that account.

@@ -504,6 +504,18 @@ test "a proportion that makes no sense is refused" {
   })
 }
 
+test "a proportion that's being set isn't saved once its lead is demoted" {
+  with_dig(ann => {
+    bo = add_account("Bo", "lead")
+    reply = lost_access.send_stalled(
+      () => bo.put("/proportions/humerus/femur", `{"min":0.7,"max":0.9}`),
+      () => { expect set_role(lead(), 3, "excavator").status() == 204 },
+    )
+
+    expect reply.status() == 403 and ann.get("/proportions").int_at("items.size") == 0
+  })
+}
+
 test "a type's proportions are deleted with it" {
   with_dig(ann => {
     expect set_proportion("humerus/femur", "0.7", "0.9").status() == 204
@@ -1631,6 +1643,20 @@ test "whatever fails, a merge happens whole or not at all, and a retry finishes 
 
     expect merge(client, fore, into: hind).status() == 204
     expect elements_of(hind) == ["F1", "H1"] and lead().get(fore).status() == 404
+  })
+}
+
+test "a merge that has begun isn't saved once its account is closed, or its token replaced" {
+  (method, path, status) = each(("DELETE", "/accounts/2", 204), ("POST", "/accounts/2/token", 201))
+  with_hind_and_fore((hind, fore) => {
+    ann = add_excavator("ann")
+    reply = lost_access.send_stalled(
+      () => merge(ann, fore, into: hind),
+      () => { expect lead().call(method, path, "").status() == status },
+    )
+
+    expect reply.status() == 401
+    expect elements_of(hind) == ["F1"] and elements_of(fore) == ["H1"]
   })
 }
 

@@ -9,7 +9,7 @@ import server/scenarios { Reply, TestClient, anonymous, as_user, start, wait }
 import server/test_db
 import ./drawn_accounts
 import ./drawn_requests
-import ./lost_access { Loss }
+import ./lost_access { Delay, Loss }
 
 with scenarios
 
@@ -329,10 +329,10 @@ test "writes that were held back get 401 once their token is replaced" {
   })
 }
 
-// The library signs a caller in again if their request has waited for 3 s.
-test "no write outlasts its caller's access, however long its body takes" {
-  (loss, time) = (each(Loss.all), each(1s, 5s))
-  with_server(() => lost_access.run(lead(), loss, :slow_body(time)))
+test "no write outlasts its caller's access, wherever it's held up" {
+  delays: List<Delay> = [:stalled, :slow_body(1s), :slow_body(5s)]
+  (loss, delay) = (each(Loss.all), delays[each(0..3)])
+  with_server(() => lost_access.run(lead(), loss, delay))
 }
 
 test "a lead may replace their own token, keep their keys, and demote or close themselves" {

@@ -19,6 +19,7 @@
 13. The proportions that a reason or a refusal names really do rule out what it says.
 14. A merge happens whole or not at all. It loses no bone and leaves none loose, even if someone is assigning bones to either skeleton at that moment.
 15. Fragments that were joined before a merge are joined after it, and no others are.
+16. Once replacing a token, or closing or demoting an account, has been answered, nothing more is saved by the access that it took away.
 
 ## Other rules
 - One animal has one layer and one maturity. If a carcass straddles two beds, record them as one layer, or the minimum will be too high.
@@ -43,6 +44,7 @@
 - Anyone on the team may correct any bone, and change or delete any skeleton. Deleting a bone takes it out of its skeleton.
 - Account 1 is always an open lead. Any other lead may demote or close themselves.
 - Closing or demoting a lead leaves the accounts that they added, and the tokens that they issued, as they are. The list shows which those are, unless they're from before it kept track.
-- A write that's still on its way when its token is replaced, or its account is closed or demoted, gets the 401 or 403 that a new one would. After a demotion it gets a 503 if it took seconds to arrive.
+- A write that isn't saved yet when its token is replaced, or its account is closed or demoted, gets the 401 or 403 that a new one would. A demoted lead's write that any excavator may make goes ahead, or gets a 503 if it took seconds to arrive.
+- ADMIN_TOKEN is replaced by restarting, so the old one works until every copy that has it has stopped.
 - An `Idempotency-Key` belongs to an account, and outlasts its token. A write that's repeated under its `Idempotency-Key` after a demotion is refused, and isn't done twice.
 - The quotas are 50,000 bones, 500 types, 5,000 proportions, 1,000 skeletons and 1,000 pieces in a skeleton. A write past one gets a 409 with the code `full`.

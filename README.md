@@ -114,7 +114,7 @@ The minimum:
 - At each commit, the database refuses a write that would leave a skeleton with too many of a bone, joined pieces that couldn't be one bone, two layers, two known maturities, or lengths that break a direct proportion. It doesn't follow chains, which only the routes check. It also refuses a side that doesn't suit a bone's type. That holds whichever route writes, but the SQL of those rules is only tested.
 - The database keeps labels unique, and a bone in one skeleton.
 - The database refuses to give a closed account a token or to open it again, and to close or demote account 1.
-- Each write reads its caller's account again in its own transaction, and is refused if that has been closed, has another token or no longer has the role.
+- Each write reads its caller's account again in its own transaction, and is refused if that has been closed, has another token or no longer has the role. It locks that account as it commits, and starts again if the account has changed since. So closing an account doesn't wait for a write that's still being worked out, and that write isn't saved.
 - A stored skeleton is built again by the proved functions when it's shown, searched, added to or merged into, and when one of its bones is corrected. For a new, moved or corrected bone, that uses just the chains to its type. When a count or a proportion is set, it's done for its bones of those types. When chaining is turned on, or a proportion is set while it's on, it's done for every bone of every skeleton.
 
 ### Only tested
@@ -125,6 +125,7 @@ The minimum:
 - That a reason's message and `through`, and a group's message and fields, are true of every bone that they cite. They're compared with a plain model, for generated bones and for the replies to the drawn writes.
 - The codes of reasons, which bone a refusal is about, and just which bones a `no_room` or a `not_one_bone` cites.
 - Who may use each route, that only an account's newest token works, that a retry isn't done twice, and that simultaneous requests can't break a skeleton.
+- That no write is saved once its token is replaced, or its account closed or demoted, and that it gets the 401 or 403. Each route that writes is tried with its body held back, and stalled in its transaction. slow/long_chains.py also does it with writes that take seconds.
 - That a merge happens whole or not at all, loses no bone, and keeps just the joins that there were. It's compared with the plain model, raced against assignments and another merge, and tried with crashes and a failing database.
 - That the list has everyone who can sign in, with their real role, who added them and who issued their token. Drawn changes to accounts go to the server and to a plain model, and every token is tried after each. Closing an account while it's being issued a token is tested too.
 - The quotas. test/full_quarry.py, which needs Python and psql, runs the built server with every quota full, and times its writes with skeletons of six shapes. It loads its sample rows with the database's rules turned off. It also times each request with chaining on and 200 types. slow/long_chains.py fills every quota with chaining on. It takes minutes, so run it by hand, after `stet build`: `DATA=$(mktemp -d) PROGRAM=tmp/main PORT=8099 URL=http://127.0.0.1:8099 kit/bin/with-database slow/long_chains.py`.

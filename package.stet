@@ -8,3 +8,6 @@ limits src/main.stet
   // One file says which rows a statement can reach. Plain SQL can reach any (stet doc POSTGRES).
   only src/access may use server/tables
   nobody may use db.unchecked
+
+  // A route that writes is added by gate.change, which ends its transaction by locking its caller.
+  only src/gate may use verbs.Verbs.change

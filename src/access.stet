@@ -24,14 +24,14 @@ pub type Member = SignedIn<Identity>
 
 // Access can be taken away between signing in and the request's transaction, so these two read the
 // account again there. Otherwise a lead could undo that, by keeping a request on its way.
-pub check Writer {}
+pub check Writer { member: Member }
 pub check Lead { staff: Staff<Identity> }
 
 pub Writer is verbs.Caller<Identity> {
   checks = ["open", "newest token"]
   fn admit(take by: SignedIn<Identity>, _given: (), edit tx: Tx) -> Writer {
     _ = current_role(by, edit tx)
-    Writer {}
+    Writer { member: by }
   }
 }
 
@@ -41,6 +41,24 @@ pub Lead is verbs.Caller<Identity> {
     if current_role(http.caller_of_staff(by), edit tx) is not :lead { fail error.forbidden() }
     Lead { staff: by }
   }
+}
+
+pub trait MayWrite { signed_in(self) -> Member uses nothing }
+
+pub Writer is MayWrite {
+  fn signed_in(self) -> Member { @member }
+}
+
+pub Lead is MayWrite {
+  fn signed_in(self) -> Member { http.caller_of_staff(@staff) }
+}
+
+// Keeps the caller's account as this transaction sees it, until the commit. If another has changed
+// it already, this one is run again from `admit`. The caller's own change to it doesn't count.
+//
+// Call it last. It's then sent with the commit, so nobody waits for a slow write to end its access.
+pub fn lock_account(caller: any MayWrite, edit tx: Tx) {
+  tx.execute("select id from {Accounts.writable(caller.signed_in().owner())} for share")
 }
 
 // Fails with 401 if the account has been closed, or its token replaced.

@@ -9,15 +9,16 @@ import server/owned
 import server/row
 import server/verbs { Verbs }
 import ./access { Lead, Role }
+import ./gate
 
 pub fn add_routes(edit router: access.Router) {
   router.query("GET /accounts", list_accounts)
-  router.change("POST /accounts", add_account)
-  router.change("PATCH /accounts/:id", change_role)
-  router.change("DELETE /accounts/:id", close_account)
+  gate.change(edit router, "POST /accounts", add_account)
+  gate.change(edit router, "PATCH /accounts/:id", change_role)
+  gate.change(edit router, "DELETE /accounts/:id", close_account)
 
   // A token is never stored, so a retry can't be sent the same one. It gets a new one.
-  router.change("POST /accounts/:id/token", replace_token, key: :ignored)
+  gate.change(edit router, "POST /accounts/:id/token", replace_token, key: :ignored)
 }
 
 // `added_by` and `token_by` are leads' ids. An account or a token from an older build has none.

@@ -8,6 +8,7 @@ import server/verbs { Verbs }
 import ./access { Lead, Member }
 import ./bones { BoneType, Count, TypeName }
 import ./compatibility { Ratio }
+import ./gate
 import ./quarry
 
 const max_bone_types = 500
@@ -15,13 +16,13 @@ const max_proportions = 5000
 
 pub fn add_routes(edit router: access.Router) {
   router.read("GET /bone-types", list_bone_types)
-  router.change("PUT /bone-types/:name", set_bone_type)
-  router.change("DELETE /bone-types/:name", delete_bone_type)
+  gate.change(edit router, "PUT /bone-types/:name", set_bone_type)
+  gate.change(edit router, "DELETE /bone-types/:name", delete_bone_type)
   router.read("GET /proportions", list_proportions)
-  router.change("PUT /proportions/:name/:to", set_proportion)
-  router.change("DELETE /proportions/:name/:to", delete_proportion)
+  gate.change(edit router, "PUT /proportions/:name/:to", set_proportion)
+  gate.change(edit router, "DELETE /proportions/:name/:to", delete_proportion)
   router.query("GET /chaining", show_chaining)
-  router.change("PUT /chaining", set_chaining)
+  gate.change(edit router, "PUT /chaining", set_chaining)
 }
 
 // ## Bone types

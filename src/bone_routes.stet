@@ -11,6 +11,7 @@ import server/row_ids { Id }
 import server/verbs { Verbs }
 import ./access { Bones, Lead, Member, Writer }
 import ./bones { Bone, BoneType, Layer, TypeName }
+import ./gate
 import ./quarry { Stored }
 import ./views { BoneRecord }
 
@@ -18,10 +19,10 @@ const max_bones = 50_000
 
 pub fn add_routes(edit router: access.Router) {
   router.query("GET /bones", list_bones)
-  router.change("POST /bones", record_bone)
+  gate.change(edit router, "POST /bones", record_bone)
   router.query("GET /bones/:label", show_bone)
-  router.change("PATCH /bones/:label", correct_bone)
-  router.change("DELETE /bones/:label", delete_bone)
+  gate.change(edit router, "PATCH /bones/:label", correct_bone)
+  gate.change(edit router, "DELETE /bones/:label", delete_bone)
 }
 
 // A loose bone has no `skeleton`.

@@ -1,7 +1,47 @@
 // What's done around every route, so that no handler can leave it out.
 import error
-import server/http
-import ./access { Identity }
+import json
+import server/db { Tx }
+import server/http { Input }
+import server/marks
+import server/repeats
+import server/row_ids { Searchable }
+import server/verbs { Outcome, Verbs }
+import ./access { Identity, MayWrite }
+
+// Adds a route that writes. A serializable transaction may commit on what it read seconds before,
+// so without the lock a write could be saved after its caller's access had ended.
+pub inline fn change<W: verbs.Caller<Identity> + MayWrite, A: record of Input, O: Searchable + Outcome of db.Recorded>(
+  edit router: access.Router,
+  route: verbs.Route<http.Writes, Identity, W, A, O>,
+  handler: pure fn(W, edit Tx, ..A) -> O fails error.Error | json.Error allowing marks.InTx,
+  key: repeats.Use = :optional,
+) {
+  from handler
+
+  router.change<W, Tx, A, O>(route, (caller, edit tx, ..inputs) => {
+    reply = handler(caller, edit tx, ..inputs)
+    access.lock_account(caller, edit tx)
+    reply
+  }, key)
+}
+
+// This only chooses between refusals. A route is kept for leads by taking a Lead, and main's
+// `add_routes` claims that the two agree.
+pub table is_for_leads(route: Str) -> Bool {
+  "GET /accounts"                 => true
+  "POST /accounts"                => true
+  "PATCH /accounts/:id"           => true
+  "DELETE /accounts/:id"          => true
+  "POST /accounts/:id/token"      => true
+  "PUT /bone-types/:name"         => true
+  "DELETE /bone-types/:name"      => true
+  "PUT /proportions/:name/:to"    => true
+  "DELETE /proportions/:name/:to" => true
+  "PUT /chaining"                 => true
+  "DELETE /bones/:label"          => true
+  else                            => false
+}
 
 pub data InOrder {}
 
@@ -15,9 +55,14 @@ pub InOrder is http.Order<Identity> {
     arrived.require_path()
     route = arrived.require_route()
     caller = arrived.caller() else return arrived.run(steps, route)
+    needs_lead = is_for_leads("{route.method} {arrived.pattern(route)}")
     arrived.run(steps, route) catch error.Error(refusal) {
       // If its caller has lost access meanwhile, a write gets the answer that a new one would.
-      if route.writes and was_refused(refusal) { _ = caller.role_now() }
+      if route.writes and was_refused(refusal) {
+        role = caller.role_now()
+        if needs_lead and role is not :lead { fail error.forbidden() }
+      }
+
       fail refusal
     }
   }

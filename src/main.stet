@@ -22,6 +22,10 @@ import ./bone_routes
 const longest_computation = 60s
 
 fn add_routes(edit router: access.Router) {
+  claim before http.Router.adds(_, route, _) {
+    gate.is_for_leads(route.text) == (route.entry is :staff)
+  }
+
   accounts.add_routes(edit router)
 
   // In a full quarry a request may be slow, and it's better for it to wait than to fail.

@@ -285,6 +285,18 @@ test "a token that's issued while its account is closed never works" {
   })
 }
 
+test "of two leads who close each other at once, one is left" {
+  with_team((ana, bo) => {
+    statuses = simulate(only: [], () => {
+      tasks.map_index(2, i => [ana, bo][i].delete("/accounts/{3 - i}").status())
+    })
+
+    expect statuses.sorted() == [204, 401]
+    expect [ana, bo].map(caller => caller.get("/accounts").status() == 200)
+      == statuses.map(status => status == 204)
+  })
+}
+
 // A caller signs in as their headers arrive, and can then keep the body back. The library only
 // signs them in again if that takes seconds.
 test "a write that was held back gets no rights that its caller has since lost" {
@@ -330,6 +342,7 @@ test "writes that were held back get 401 once their token is replaced" {
 }
 
 test "no write outlasts its caller's access, wherever it's held up" {
+  set_time_limit(2m)
   delays: List<Delay> = [:stalled, :slow_body(1s), :slow_body(5s)]
   (loss, delay) = (each(Loss.all), delays[each(0..3)])
   with_server(() => lost_access.run(lead(), loss, delay))

@@ -10,6 +10,7 @@ import server/verbs { Verbs }
 import ./access { Member, Writer }
 import ./bones { BoneType, Label, Side, TypeName, max_length_mm }
 import ./lengths { Lengths }
+import ./gate
 import ./quarry
 import ./skeleton { Place, Skeleton }
 import ./views { BoneRecord }
@@ -19,12 +20,12 @@ const max_pieces = 1000
 
 pub fn add_routes(edit router: access.Router) {
   router.read("GET /skeletons", list_skeletons)
-  router.change("POST /skeletons", propose_skeleton)
+  gate.change(edit router, "POST /skeletons", propose_skeleton)
   router.read("GET /skeletons/:id", show_skeleton)
-  router.change("DELETE /skeletons/:id", delete_skeleton)
-  router.change("POST /skeletons/:id/bones", assign_bone)
-  router.change("DELETE /skeletons/:id/bones/:label", release_bone)
-  router.change("POST /skeletons/:id/merge", merge_skeleton)
+  gate.change(edit router, "DELETE /skeletons/:id", delete_skeleton)
+  gate.change(edit router, "POST /skeletons/:id/bones", assign_bone)
+  gate.change(edit router, "DELETE /skeletons/:id/bones/:label", release_bone)
+  gate.change(edit router, "POST /skeletons/:id/merge", merge_skeleton)
 }
 
 type Name = Text where 1 <= it.char_count() <= 100

@@ -1673,6 +1673,53 @@ test "a merge that has begun isn't saved once its account is closed, or its toke
   })
 }
 
+// ## Names in a query
+
+// Starts with the femur F1 in layer 3, the humerus H1 in layer 4, and an empty skeleton.
+fn with_two_layers(scene: fn()) {
+  with_limbs(() => {
+    record(lead(), [
+      bone_json("F1", "femur", "left", 1800, layer: 3),
+      bone_json("H1", "humerus", "left", 1400, layer: 4),
+    ])
+
+    _ = propose(lead(), "A")
+    scene()
+  })
+}
+
+test "a filter that a route doesn't have is refused" {
+  with_two_layers(() => {
+    for (reply, field) in [
+      (lead().get("/minimum?layer=4"), "layer"),
+      (lead().get("/bones?tpye=femur"), "tpye"),
+      (lead().get("/bones?type=femur&side=right"), "side"),
+      (lead().get("/skeletons/1/candidates?layer=4"), "layer"),
+      (lead().get("/skeletons/1/exclusions?layer=4"), "layer"),
+      (lead().get("/bone-types?limit=1"), "limit"),
+      (lead().delete("/skeletons/1?dry_run=true"), "dry_run"),
+    ] {
+      expect is_bad_field(reply, field) and reply.text_at("code") == "unknown_name"
+    }
+
+    expect lead().get("/skeletons/1").status() == 200
+  })
+}
+
+test "a route's own filters work, and a stranger or a health check isn't told of others" {
+  with_two_layers(() => {
+    for path in ["/minimum", "/minimum?", "/minimum?&"] {
+      expect lead().get(path).int_at("animals") == 2
+    }
+
+    bones = lead().get("/bones?type=femur&layer=3&limit=1")
+    expect bones.int_at("items.size") == 1 and bones.text_at("items.0.label") == "F1"
+    expect labels_in(lead().get("/skeletons/1/candidates?type=femur&limit=1&after=A")) == ["F1"]
+    expect anonymous().get("/healthz?x=1").status() == 200
+    expect anonymous().get("/minimum?layer=4").status() == 401
+  })
+}
+
 // ## Against a model
 
 test "the server answers drawn requests as a plain model of the dig does" (seed: u64) {

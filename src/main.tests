@@ -1715,8 +1715,49 @@ test "a route's own filters work, and a stranger or a health check isn't told of
     bones = lead().get("/bones?type=femur&layer=3&limit=1")
     expect bones.int_at("items.size") == 1 and bones.text_at("items.0.label") == "F1"
     expect labels_in(lead().get("/skeletons/1/candidates?type=femur&limit=1&after=A")) == ["F1"]
+    expect lead().call("HEAD", "/bones?type=femur", "").status() == 200
     expect anonymous().get("/healthz?x=1").status() == 200
     expect anonymous().get("/minimum?layer=4").status() == 401
+  })
+}
+
+// These are README.md's, and aren't taken from the server.
+fn documented_names(method: Str, pattern: Str) -> List<Text> {
+  if method != "GET" { return [] }
+  match pattern {
+    "/accounts" | "/skeletons" => ["after", "limit"]
+    "/bones" => ["after", "layer", "limit", "type"]
+    "/skeletons/:id/candidates" | "/skeletons/:id/exclusions" => ["after", "limit", "type"]
+    else => []
+  }
+}
+
+// No filter takes "!", so a route that answers anything but 400 has ignored the name. This finds
+// each route by itself, including any that are added later.
+test "every route either reads a name in its query, or refuses it" {
+  plain = ["after", "layer", "limit", "type", "id", "kind", "label", "Type", "type[]", "%zz", ""]
+  spellings = plain.map(name => (name, name)) + [("%74ype", "type"), ("a+b%C3%A9", "a bé")]
+  with_two_layers(() => {
+    (ann, before) = (add_excavator("ann"), test_db.read_rows())
+    for (method, pattern) in scenarios.served_routes() {
+      if pattern == "/healthz" { continue }
+      path = scenarios.fill_in_path(pattern, ["1"])[0]
+      for (spelled, name) in spellings {
+        target = "{path}?{spelled}=!"
+        reply = lead().call(method, target, "")
+        is_taken = documented_names(method, pattern).has(name)
+        expect reply.status() == 400 and reply.contains("unknown_name") == not is_taken
+        expect is_taken or name.is_empty() or reply.text_at("field") == name
+        expect method != "GET" or lead().call("HEAD", target, "").status() == 400
+      }
+
+      expect is_bad_field(lead().call(method, "{path}?x", ""), "x")
+      expect anonymous().call(method, "{path}?x", "").status() == 401
+      is_for_leads = gate.is_for_leads("{method} {pattern}")
+      expect ann.call(method, "{path}?x", "").status() == if is_for_leads { 403 } else { 400 }
+    }
+
+    expect test_db.read_rows() == before
   })
 }
 

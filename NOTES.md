@@ -20,6 +20,7 @@
 14. A merge happens whole or not at all. It loses no bone and leaves none loose, even if someone is assigning bones to either skeleton at that moment.
 15. Fragments that were joined before a merge are joined after it, and no others are.
 16. Once replacing a token, or closing or demoting an account, has been answered, nothing more is saved by the access that it took away.
+17. No route but `/healthz` ignores a name in its query.
 
 ## Other rules
 - One animal has one layer and one maturity. If a carcass straddles two beds, record them as one layer, or the minimum will be too high.
@@ -47,4 +48,5 @@
 - A write that isn't saved yet when its token is replaced, or its account is closed or demoted, gets the 401 or 403 that a new one would. A demoted lead's write that any excavator may make goes ahead, or gets a 503 if it took seconds to arrive.
 - ADMIN_TOKEN is replaced by restarting, so the old one works until every copy that has it has stopped.
 - An `Idempotency-Key` belongs to an account, and outlasts its token. A write that's repeated under its `Idempotency-Key` after a demotion is refused, and isn't done twice.
+- A name in a query counts even if it has no value. A 401 or a 403 comes before the 400 for an unknown one, which comes before any refusal about the path's ids, the body or an `Idempotency-Key`.
 - The quotas are 50,000 bones, 500 types, 5,000 proportions, 1,000 skeletons and 1,000 pieces in a skeleton. A write past one gets a 409 with the code `full`.

@@ -72,7 +72,7 @@ A reason has a `message`, the `bones` that stand in the way, and a `code`: `no_r
 
 If it takes a chain to rule out a reason's bones, it also has `through`: the types in between, in order from the refused bone's end. Turning chaining on, or setting a proportion while it's on, gets a 409 with the code `contradictory_proportions` if no lengths could meet all of the proportions. Its `types` are one loop that can't be met.
 
-Lists of accounts, bones, skeletons, candidates and exclusions come in pages. They take `limit`, and if a reply has `next`, pass that as `after`. A write that's sent again with the same `Idempotency-Key` header isn't done twice. A request for a token is the exception, and always gets a new one.
+Lists of accounts, bones, skeletons, candidates and exclusions come in pages. They take `limit`, and if a reply has `next`, pass that as `after`. A name in a query that the route doesn't take gets a 400, with the code `unknown_name` and that name as its `field`, as one in a body does. Only `/healthz` ignores its query. A write that's sent again with the same `Idempotency-Key` header isn't done twice. A request for a token is the exception, and always gets a new one.
 
 ## Speed
 With chaining on, 200 types, 50,000 bones and 50 skeletons of 100, a request takes up to about 0.3 s. With every quota full, showing, searching or merging skeletons may take 10 s, and turning chaining on or setting a proportion 15 s. Those three writes hold up other requests, and can take over a minute if others keep writing. A request may take ten minutes before it's given up on.
@@ -126,6 +126,7 @@ The minimum:
 - The codes of reasons, which bone a refusal is about, and just which bones a `no_room` or a `not_one_bone` cites.
 - Who may use each route, that only an account's newest token works, that a retry isn't done twice, and that simultaneous requests can't break a skeleton.
 - That no write is saved once its token is replaced, or its account closed or demoted, and that it gets the 401 or 403. Each route that writes is tried with its body held back, and stalled in its transaction. slow/long_chains.py also does it with writes that take seconds.
+- That no route ignores a name in its query. Each is sent every name that any route takes, and some that none does.
 - That a merge happens whole or not at all, loses no bone, and keeps just the joins that there were. It's compared with the plain model, raced against assignments and another merge, and tried with crashes and a failing database.
 - That the list has everyone who can sign in, with their real role, who added them and who issued their token. Drawn changes to accounts go to the server and to a plain model, and every token is tried after each. Closing an account while it's being issued a token is tested too.
 - The quotas. test/full_quarry.py, which needs Python and psql, runs the built server with every quota full, and times its writes with skeletons of six shapes. It loads its sample rows with the database's rules turned off. It also times each request with chaining on and 200 types. slow/long_chains.py fills every quota with chaining on. It takes minutes, so run it by hand, after `stet build`: `DATA=$(mktemp -d) PROGRAM=tmp/main PORT=8099 URL=http://127.0.0.1:8099 kit/bin/with-database slow/long_chains.py`.

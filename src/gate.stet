@@ -1,6 +1,7 @@
 // What's done around every route, so that no handler can leave it out.
 import error
 import json
+import url
 import server/db { Tx }
 import server/http { Input }
 import server/marks
@@ -43,6 +44,16 @@ pub table is_for_leads(route: Str) -> Bool {
   else                            => false
 }
 
+// The names that a route's handler reads from the query. The library would ignore any other.
+fn query_names(route: Str) -> List<Text> {
+  match route {
+    "GET /accounts" | "GET /skeletons" => ["after", "limit"]
+    "GET /bones" => ["after", "limit", "type", "layer"]
+    "GET /skeletons/:id/candidates" | "GET /skeletons/:id/exclusions" => ["after", "limit", "type"]
+    else => []
+  }
+}
+
 pub data InOrder {}
 
 // Every request but a health check comes here.
@@ -55,17 +66,29 @@ pub InOrder is http.Order<Identity> {
     arrived.require_path()
     route = arrived.require_route()
     caller = arrived.caller() else return arrived.run(steps, route)
-    needs_lead = is_for_leads("{route.method} {arrived.pattern(route)}")
+    method = if route.method == "HEAD" { "GET" } else { route.method }
+    route_text = "{method} {arrived.pattern(route)}"
+    if unknown_name(arrived.request(), route_text) is some(name) {
+      require_access(caller, route_text)
+      fail error.with_field(error.bad_request("isn't a known name", code: "unknown_name"), name)
+    }
+
     arrived.run(steps, route) catch error.Error(refusal) {
       // If its caller has lost access meanwhile, a write gets the answer that a new one would.
-      if route.writes and was_refused(refusal) {
-        role = caller.role_now()
-        if needs_lead and role is not :lead { fail error.forbidden() }
-      }
-
+      if route.writes and was_refused(refusal) { require_access(caller, route_text) }
       fail refusal
     }
   }
+}
+
+// Fails with the 401 or 403 that a new request would get, since those come before other refusals.
+fn require_access(caller: Identity, route: Str) {
+  if caller.role_now() is not :lead and is_for_leads(route) { fail error.forbidden() }
+}
+
+fn unknown_name(request: http.Request, route: Str) -> Text? {
+  (taken, query) = (query_names(route), try request.target().cut('?').1)
+  url.parse_query(query).first_where(param => not taken.has(param.name))?.name
 }
 
 // The library gives `:not_started`, a 503, to a request that has waited for seconds and can no

@@ -529,11 +529,15 @@ test "a proportion that's being set isn't saved once its lead is demoted" {
   })
 }
 
-test "a type's proportions are deleted with it" {
-  with_dig(ann => {
-    expect set_proportion("humerus/femur", "0.7", "0.9").status() == 204
-    expect lead().delete("/bone-types/femur").status() == 204
-    expect ann.get("/proportions").int_at("items.size") == 0
+test "a type that's in a proportion can't be deleted, even if that's to itself" {
+  with_limbs(() => {
+    expect is_conflict(lead().delete("/bone-types/tibia"), "has_proportions")
+    expect set_type("ulna", true, 1).status() == 204
+    expect set_proportion("ulna/ulna", "0.9", "1.1").status() == 204
+    expect is_conflict(lead().delete("/bone-types/ulna"), "has_proportions")
+    expect lead().delete("/proportions/ulna/ulna").status() == 204
+    expect lead().delete("/bone-types/ulna").status() == 204
+    expect lead().delete("/bone-types/ulna").status() == 404
   })
 }
 
@@ -1288,6 +1292,26 @@ test "a chain passes through several missing bones, until one of its proportions
     expect lead().delete(each("/proportions/humerus/femur", "/bone-types/femur")).status() == 204
     expect labels_in(lead().get("{skeleton}/candidates")) == ["U1", "U2", "U3"]
     expect gap_lengths(skeleton, "ulna") == (none, none)
+  })
+}
+
+test "a type that a chain passes through can't be deleted until its proportions are" {
+  with_limbs(() => {
+    expect set_chaining(true).status() == 204
+    record_left("humerus", [800])
+    record_left("tibia", [1300])
+    skeleton = propose(lead(), "A", ["H1"])
+
+    expect is_conflict(lead().delete("/bone-types/femur"), "has_proportions")
+    expect lead().get("/proportions").int_at("items.size") == 2
+    excluded = lead().get("{skeleton}/exclusions")
+    expect_chained(excluded, "items.0.reasons.0", "too_long", "H1", `["femur"]`)
+    expect is_conflict(lead().delete("/bone-types/humerus"), "type_in_use")
+
+    expect lead().delete("/proportions/humerus/femur").status() == 204
+    expect is_conflict(lead().delete("/bone-types/femur"), "has_proportions")
+    expect lead().delete("/proportions/tibia/femur").status() == 204
+    expect lead().delete("/bone-types/femur").status() == 204
   })
 }
 

@@ -59,8 +59,11 @@ pub fn Dig.write_unchecked(edit self, write: Write) -> Answer {
     }
     :delete_type(name) => {
       if @has_bones_of(name) { return :conflict("type_in_use") }
+      if @proportions.any(each => each.kind == name or each.to == name) {
+        return :conflict("has_proportions")
+      }
+
       _ = @kinds.swap_remove(name) else return :not_found
-      @proportions.retain(each => each.kind != name and each.to != name)
     }
     :set_proportion(new) => {
       if not (@kinds.has(new.kind) and @kinds.has(new.to)) { return :not_found }

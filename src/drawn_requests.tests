@@ -13,6 +13,23 @@ import ./wording { Group, Said }
 const type_names: List<Text> = ["cervical", "femur", "rib"]
 const rare_type: Str = "tibia"  // It seldom has bones, so it can be deleted.
 
+// Draws only types, proportions and chaining. With no bones, nothing else keeps a type from going.
+pub fn run_without_bones(lead: TestClient, seed: u64) {
+  var rng = random.new(seed), dig = Dig {}
+  for _ in 0..60 {
+    (kind, to) = (pick(edit rng, type_names), pick(edit rng, type_names))
+    write(lead, edit dig, match rng.below(12) {
+      0..=3 => :set_type(kind, rng.below(2) == 0, 1 + rng.below(2))
+      4..=5 => :delete_type(kind)
+      6..=8 => draw_proportion(edit rng, kind, to)
+      9..=10 => :delete_proportion(kind, to)
+      else => :set_chaining(rng.below(2) == 0)
+    })
+  }
+
+  compare_all(lead, dig)
+}
+
 pub fn run(lead: TestClient, seed: u64) {
   var rng = random.new(seed), dig = Dig {}
   for name in type_names + [rare_type] {
@@ -109,7 +126,10 @@ fn draw_write(edit rng: Rng, dig: Dig) -> Write {
 // ## Writing
 
 fn write(lead: TestClient, edit dig: Dig, wanted: Write) {
+  before = read_list<ShownProportion>(lead, "/proportions")
   reply = send(lead, dig, wanted)
+  expect_proportions_kept(before, read_list<ShownProportion>(lead, "/proportions"), wanted)
+
   answer: Answer = match reply.status() {
     201 | 204 => :done
     400 => :invalid
@@ -126,6 +146,17 @@ fn write(lead: TestClient, edit dig: Dig, wanted: Write) {
     holder = dig.holder(label) else panic("the model refused a loose bone")
     expect reply.text_at("error") == "that bone is already in skeleton {holder}"
   }
+}
+
+// Whatever the model says, a proportion only goes by a write that names its two types.
+fn expect_proportions_kept(before: [ShownProportion], after: [ShownProportion], sent: Write) {
+  named: List<Text> = match sent {
+    :set_proportion(new) => [new.kind, new.to]
+    :delete_proportion(kind, to) => [kind, to]
+    else => []
+  }
+
+  expect before.all(each => after.has(each) or Set.of([each.kind, each.to]) == Set.of(named))
 }
 
 // Its types are a loop that can't be met, going round it one way or the other.

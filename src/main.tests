@@ -1792,6 +1792,11 @@ test "the server answers drawn requests as a plain model of the dig does" (seed:
   with_server(() => drawn_requests.run(lead(), seed))
 }
 
+test "no drawn write takes a proportion that it doesn't name" (seed: u64) {
+  set_time_limit(2m)
+  with_server(() => drawn_requests.run_without_bones(lead(), seed))
+}
+
 test "whoever can sign in is listed with the role that they have, after any drawn writes" (
   seed: u64,
 ) {

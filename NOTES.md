@@ -21,6 +21,7 @@
 15. Fragments that were joined before a merge are joined after it, and no others are.
 16. Once replacing a token, or closing or demoting an account, has been answered, nothing more is saved by the access that it took away.
 17. No route but `/healthz` ignores a name in its query.
+18. A proportion only goes when a lead deletes or replaces that proportion.
 
 ## Other rules
 - One animal has one layer and one maturity. If a carcass straddles two beds, record them as one layer, or the minimum will be too high.
@@ -39,7 +40,7 @@
 - Candidates are each compared with the skeleton, and not with one another.
 - A proportion includes both of its ends, which are 0.001 to 1000. Types that have none may have any lengths.
 - A pair of types has one proportion, so setting `b/a` replaces `a/b`. A type's proportion to itself holds both ways round, and needs min < 1 < max.
-- A type that has bones can't be deleted, or change between paired and unpaired. Deleting a type deletes its proportions.
+- A type that has bones can't be deleted, or change between paired and unpaired.
 - A label is 1 to 40 capital letters, digits or hyphens, and can't be changed. A type's name is 1 to 60 lower-case letters, digits or hyphens. A skeleton's name is any 1 to 100 characters, and is unique as it's spelled.
 - Every field of a bone is required. A length is 1 to 20,000 whole millimeters, a layer is a number from 0 to 999, and a type's count is 1 to 200.
 - Anyone on the team may correct any bone, and change or delete any skeleton. Deleting a bone takes it out of its skeleton.

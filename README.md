@@ -53,7 +53,7 @@ Each takes a bearer token, apart from `GET /healthz`. The whole team shares the 
 | `PATCH /accounts/:id` ★ | Sets its `{role}`, and it keeps its token. A closed account gets a 409, `account_closed`, and account 1 gets `first_lead` |
 | `DELETE /accounts/:id` ★ | Closes the account for good, and ends its token. It stays in the list, and nothing else changes. Account 1 gets a 409, `first_lead` |
 | `POST /accounts/:id/token` ★ | Returns a new token for the account, and ends its last one. A closed account gets a 409, `account_closed`. Account 1 gets a 409, since its token is changed by setting `ADMIN_TOKEN` |
-| `GET /bone-types`, `PUT` ★ or `DELETE` ★ `/bone-types/:name` | `{is_paired, count}` says that one animal has `count` of these, on each side if they're paired |
+| `GET /bone-types`, `PUT` ★ or `DELETE` ★ `/bone-types/:name` | `{is_paired, count}` says that one animal has `count` of these, on each side if they're paired. Deleting a type that has bones gets a 409, `type_in_use`. Deleting any other that's in a proportion gets `has_proportions` |
 | `GET /proportions`, `PUT` ★ or `DELETE` ★ `/proportions/:type/:to` | `{min, max}` bounds the length of a `type` over that of a `to`, to three places. `femur/femur` says how alike the two femora are |
 | `GET` or `PUT` ★ `/chaining` | `{is_on}` says whether bones also have to meet every chain of proportions between their types, through any others. It covers the whole quarry, and starts off |
 | `POST /bones` | Records a bone, as above. Its side is `left`, `right` or `unknown`, or `midline` if its type is unpaired. Its maturity is `juvenile`, `subadult`, `adult` or `unknown` |
@@ -112,7 +112,7 @@ The minimum:
 
 ### Checked at run time
 - At each commit, the database refuses a write that would leave a skeleton with too many of a bone, joined pieces that couldn't be one bone, two layers, two known maturities, or lengths that break a direct proportion. It doesn't follow chains, which only the routes check. It also refuses a side that doesn't suit a bone's type. That holds whichever route writes, but the SQL of those rules is only tested.
-- The database keeps labels unique, and a bone in one skeleton.
+- The database keeps labels unique, and a bone in one skeleton. It refuses to delete a type that's in a proportion.
 - The database refuses to give a closed account a token or to open it again, and to close or demote account 1.
 - Each write reads its caller's account again in its own transaction, and is refused if that has been closed, has another token or no longer has the role. It locks that account as it commits, and starts again if the account has changed since. So closing an account doesn't wait for a write that's still being worked out, and that write isn't saved.
 - A stored skeleton is built again by the proved functions when it's shown, searched, added to or merged into, and when one of its bones is corrected. For a new, moved or corrected bone, that uses just the chains to its type. When a count or a proportion is set, it's done for its bones of those types. When chaining is turned on, or a proportion is set while it's on, it's done for every bone of every skeleton.
@@ -127,6 +127,7 @@ The minimum:
 - Who may use each route, that only an account's newest token works, that a retry isn't done twice, and that simultaneous requests can't break a skeleton.
 - That no write is saved once its token is replaced, or its account closed or demoted, and that it gets the 401 or 403. Each route that writes is tried with its body held back, and stalled in its transaction. slow/long_chains.py also does it with writes that take seconds.
 - That no route ignores a name in its query. Each is sent every name that any route takes, and some that none does.
+- That a proportion only goes by a write that names it. The list is compared before and after each drawn write.
 - That a merge happens whole or not at all, loses no bone, and keeps just the joins that there were. It's compared with the plain model, raced against assignments and another merge, and tried with crashes and a failing database.
 - That the list has everyone who can sign in, with their real role, who added them and who issued their token. Drawn changes to accounts go to the server and to a plain model, and every token is tried after each. Closing an account while it's being issued a token is tested too.
 - The quotas. test/full_quarry.py, which needs Python and psql, runs the built server with every quota full, and times its writes with skeletons of six shapes. It loads its sample rows with the database's rules turned off. It also times each request with chaining on and 200 types. slow/long_chains.py fills every quota with chaining on. It takes minutes, so run it by hand, after `stet build`: `DATA=$(mktemp -d) PROGRAM=tmp/main PORT=8099 URL=http://127.0.0.1:8099 kit/bin/with-database slow/long_chains.py`.

@@ -57,7 +57,7 @@ def fill_skeletons(pieces, assigned):
 
 def fill_proportions(limits, order):
     slowly(204, "PUT", "/chaining", {"is_on": False})
-    sql(f"""truncate bone; delete from skeleton; delete from bone_type;
+    sql(f"""truncate bone; delete from skeleton; delete from proportion; delete from bone_type;
             insert into bone_type select n, lpad(n::text, 60, '0'), true, 200 from generate_series(1, 500) n;
             insert into proportion select a, b, {limits}
               from generate_series(1, 500) a, generate_series(1, 500) b where a > b order by {order} limit 5000""")

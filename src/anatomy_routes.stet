@@ -63,6 +63,11 @@ fn set_bone_type(lead: Lead, edit tx: Tx, name: Str, new: NewBoneType) {
 fn delete_bone_type(lead: Lead, edit tx: Tx, name: Str) {
   kind = error.found(quarry.find_type(edit tx, name))
   require_no_bones(edit tx, kind)
+  its_proportions = access.proportions().where("{kind.id} in (type_id, other_id)")
+  if tx.one<Int>("select type_id from {its_proportions} limit 1") is not none {
+    fail error.conflict("this type is in a proportion", code: "has_proportions")
+  }
+
   tx.execute("delete from {access.bone_types_for_lead(lead)} where id = {kind.id}")
 }
 

@@ -208,6 +208,17 @@ pub Migrations is db.Schema {
         insert into chaining values (1, false)
         """,
     ).block_rollback(),
+    // These no longer cascade, so a type can't take its proportions with it.
+    db.step(
+      "proportions_keep_their_types",
+      """
+        alter table proportion
+          drop constraint proportion_type_id_fkey,
+          drop constraint proportion_other_id_fkey,
+          add constraint proportion_keeps_its_type foreign key (type_id) references bone_type,
+          add constraint proportion_keeps_its_other foreign key (other_id) references bone_type
+        """,
+    ).ignorable(),
   ]
 }
 

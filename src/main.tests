@@ -541,6 +541,23 @@ test "a type that's in a proportion can't be deleted, even if that's to itself" 
   })
 }
 
+test "of a proportion and the deletion of its type at once, one is refused" {
+  with_dig(ann => {
+    replies = simulate(only: [], () => {
+      tasks.map_index(2, i => {
+        if i == 0 { return set_proportion("humerus/femur", "0.7", "0.9") }
+        lead().delete("/bone-types/femur")
+      })
+    })
+
+    if ann.get("/proportions").int_at("items.size") == 1 {
+      expect replies[0].status() == 204 and is_conflict(replies[1], "has_proportions")
+    } else {
+      expect replies.map(reply => reply.status()) == [404, 204]
+    }
+  })
+}
+
 // ## Skeletons
 
 // Returns the new skeleton's path.
@@ -875,6 +892,18 @@ test "the database refuses to let a closed account back in, or to unseat the fir
     expect_broken("only_a_token_has_an_issuer", "update account set token_hash = null where id = 3")
     expect_broken("admin_is_an_open_lead", "update account set is_closed = true where id = 1")
     expect_broken("admin_is_an_open_lead", "update account set role = 'excavator' where id = 1")
+  })
+}
+
+test "the database refuses to delete a type that's in an older build's proportion" {
+  rows: Sql = """
+    insert into bone_type values (1, 'humerus', true, 1), (2, 'femur', true, 1);
+    insert into proportion values (1, 2, 0.7, 0.9)
+    """
+  test_db.run(main, database.Migrations.steps[..7], inserts: [rows], () => {
+    expect_broken("proportion_keeps_its_type", "delete from bone_type where id = 1")
+    expect_broken("proportion_keeps_its_other", "delete from bone_type where id = 2")
+    expect lead().get("/proportions").int_at("items.size") == 1
   })
 }
 
@@ -1289,7 +1318,7 @@ test "a chain passes through several missing bones, until one of its proportions
     )
     expect_misfit(assign(lead(), skeleton, "U3"), "U3", "too_short", "T1", through)
 
-    expect lead().delete(each("/proportions/humerus/femur", "/bone-types/femur")).status() == 204
+    expect lead().delete("/proportions/humerus/femur").status() == 204
     expect labels_in(lead().get("{skeleton}/candidates")) == ["U1", "U2", "U3"]
     expect gap_lengths(skeleton, "ulna") == (none, none)
   })

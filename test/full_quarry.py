@@ -167,11 +167,13 @@ def full_quarry():
     expect(204, "PATCH", f"/bones/{label(7)}", {"length_mm": 1001})
     expect(204, "DELETE", "/skeletons/1")
 
-    # The database checks all 999 skeletons for a proportion, and just once for a type's hundred.
+    # The database checks all 999 skeletons for a proportion, and for a type.
     sql("""delete from bone;
            insert into bone select lpad(n::text, 40, '0'), n % 50 + 1, 'left', 1000, false, 'adult', 0,
              n % 999 + 2, n from generate_series(1, 50000) n""")
     expect(204, "PUT", "/proportions/t1/t2", {"min": 0.8, "max": 1.2})
+    assert expect(409, "DELETE", "/bone-types/t90")["code"] == "has_proportions"
+    sql("delete from proportion where 90 in (type_id, other_id)")
     expect(204, "DELETE", "/bone-types/t90")
 
     # Fragments of every side and maturity, in every layer.
@@ -199,6 +201,7 @@ def quick_writes(pieces, types):
     expect(204, "DELETE", "/proportions/t1/t1")
     expect(204, "PUT", "/bone-types/spare", {"is_paired": True, "count": 1})
     expect(204, "PUT", "/proportions/t1/spare", {"min": 1, "max": 2})
+    expect(204, "DELETE", "/proportions/t1/spare")
     expect(204, "DELETE", "/bone-types/spare")
     expect(204, "PUT", "/proportions/t1/t1", {"min": 0.9, "max": 1.1})
 
@@ -219,7 +222,7 @@ def chained_dig(to_neighbor):
 
     # The femur is t1, and skeleton 1 has the hundred types after it.
     quickly(204, "PUT", "/chaining", {"is_on": False})
-    sql(f"""truncate bone; delete from skeleton; delete from bone_type;
+    sql(f"""truncate bone; delete from skeleton; delete from proportion; delete from bone_type;
             insert into bone_type select n, 't' || n, true, 1 from generate_series(1, 200) n;
             insert into proportion select n, 1, 0.503, 1.997 from generate_series(2, 200) n;
             insert into proportion select n, n - 1, {to_neighbor} from generate_series(3, 200) n;

@@ -1,4 +1,5 @@
 // A proposed skeleton. It only grows by `add`, so there's no way to make one that breaks a rule.
+import cost
 import ./bones { Bone, BoneType, Side }
 import ./compatibility { Proportions, are_compatible, could_be_one_bone }
 
@@ -67,6 +68,8 @@ pub fn Skeleton.has_place(self, bone: Bone, place: Place) -> Bool {
         or left_on_side(@elements, bone.kind, bone.side) > 0)
   }
 
+  claim if place is :empty { cost.steps() <= 10 * @elements.size + 10 }
+
   match place {
     :empty => @room(bone.kind, if bone.side is :unknown { none } else { bone.side }) > 0
     :joining(at) => {
@@ -119,6 +122,11 @@ fn Element.joined_by(self, bone: Bone) -> Element {
 }
 
 // ## What's claimed
+
+// The steps that it takes to go through it once.
+pub spec fn Skeleton.bulk(self) -> Int {
+  1 + @elements.size + @elements.sum(each => each.pieces.size)
+}
 
 spec fn left_in_all(elements: [Element], kind: BoneType) -> Int {
   (if kind.is_paired { 2 * kind.count } else { kind.count })

@@ -10,20 +10,32 @@ def add_ribs(prefix, count, side, is_broken, skeleton="null", element="null"):
               from generate_series(1, {count}) n""")
 
 
-def expect_empty(search):
-    assert expect(200, "GET", f"/skeletons/1/{search}", within=MAX_SEARCH_SECONDS) == {"items": []}
+def search(name):
+    return expect(200, "GET", f"/skeletons/1/{name}", within=MAX_SEARCH_SECONDS)
 
 
 def fragments_of_unknown_side():
     add_ribs("LOOSE-", 49000, "left", True)
     add_ribs("A-", 400, "unknown", True, 1, "n")
-    expect_empty("exclusions")
+    assert search("exclusions") == {"items": []}
 
     sql("update bone set side = 'left', is_broken = false where element > 200")
-    expect_empty("candidates")
+    assert search("candidates") == {"items": []}
+
+
+# Every loose bone is alike, so one search finds a page at once, and the other has to try them all.
+def every_shape_of_a_full_skeleton():
+    sql("update bone_type set name = repeat('r', 60)")  # Comparing two bones' types compares these.
+    for held_side, elements in [("unknown", 400), ("left", 200), ("unknown", 1)]:
+        sql("delete from bone where skeleton_id = 1")
+        add_ribs("A-", 1000, held_side, True, 1, f"n % {elements}")
+        for side, is_broken in [("left", True), ("unknown", True), ("right", False)]:
+            sql(f"update bone set side = '{side}', is_broken = {is_broken} where skeleton_id is null")
+            assert sorted(len(search(name)["items"]) for name in ["candidates", "exclusions"]) == [0, 100]
 
 
 with running_server():
     expect(204, "PUT", "/bone-types/rib", {"is_paired": True, "count": 200})
     expect(201, "POST", "/skeletons", {"name": "A"})
     fragments_of_unknown_side()
+    every_shape_of_a_full_skeleton()

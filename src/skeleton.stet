@@ -74,13 +74,21 @@ pub fn Skeleton.has_place(self, bone: Bone, place: Place) -> Bool {
     :empty => @room(bone.kind, if bone.side is :unknown { none } else { bone.side }) > 0
     :joining(at) => {
       element = @elements.get(at) else return false
-
-      // The new piece may be the first to show which side the bone is from.
-      shows_side = element.side is :unknown and bone.side is not :unknown
-      element.pieces.all(piece => could_be_one_bone(bone, piece))
-        and (not shows_side or @room_on_side(bone.kind, bone.side) > 0)
+      element.could_take(bone, @has_room_on_side(bone))
     }
   }
+}
+
+pub fn Skeleton.has_room_on_side(self, bone: Bone) -> Bool {
+  bone.side is :unknown or @room_on_side(bone.kind, bone.side) > 0
+}
+
+// The new piece may be the first to show which side the bone is from, which then needs room.
+pub fn Element.could_take(self, bone: Bone, has_room_on_side: Bool) -> Bool {
+  claim cost.steps() <= 2 * @pieces.size + 2
+
+  (has_room_on_side or @side is not :unknown)
+    and @pieces.all(piece => could_be_one_bone(bone, piece))
 }
 
 pub fn Skeleton.is_compatible_with(self, bone: Bone) -> Bool {

@@ -23,8 +23,11 @@ pub fn places(skeleton: Skeleton, bone: Bone) -> List<Place> {
 
   var found = List<Place>()
   if skeleton.has_place(bone, :empty) { found.push(:empty) }
-  for at in 0..skeleton.elements.size {
-    if skeleton.has_place(bone, :joining(at)) { found.push(:joining(at)) }
+
+  // This goes through the whole skeleton, so it's asked once and not for each element.
+  has_room_on_side = skeleton.has_room_on_side(bone)
+  for at, element in skeleton.elements {
+    if element.could_take(bone, has_room_on_side) { found.push(:joining(at)) }
   }
 
   found

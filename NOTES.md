@@ -1,7 +1,7 @@
 # Notes
 
 ## Open questions about the spec
-- The ticket for merging doesn't say what happens if the two skeletons couldn't be one animal, or have over 1,000 pieces between them. Rules 1, 2 and 11 and the quota still hold, so such a merge gets a 409, `does_not_fit` or `full`, and changes nothing. Is that what's wanted?
+None.
 
 ## Rules that must always hold
 1. A skeleton never holds more of a bone than one animal has.
@@ -36,7 +36,7 @@
 - The minimum counts every bone, in a skeleton or not, and doesn't depend on the skeletons. Of fragments that could be one bone, it cites one.
 - Each fragment takes a place of its own in a skeleton, unless it's assigned as joining another.
 - A merge puts the moved elements after the skeleton's own, in the order that they had. It never joins fragments to make room: if each skeleton has a piece of the one left femur, it's refused until one is made loose.
-- A merge that's both too large and wouldn't fit gets `full`.
+- A merge that's refused, with `does_not_fit` or `full`, changes nothing. One that's both too large and wouldn't fit gets `full`.
 - Candidates are each compared with the skeleton, and not with one another.
 - A proportion includes both of its ends, which are 0.001 to 1000. Types that have none may have any lengths.
 - A pair of types has one proportion, so setting `b/a` replaces `a/b`. A type's proportion to itself holds both ways round, and needs min < 1 < max.

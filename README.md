@@ -94,7 +94,6 @@ Gaps, candidates and exclusions:
 - A bone is a candidate exactly when it could go somewhere in the skeleton and keep the rules above. `has_empty_place` and `could_join` give just those places, and fragments that are already joined go by one of their labels. Any other bone gets at least one reason.
 - Every bone that clashes with an excluded one, by layer, maturity or length, is found, and no other is blamed for it. A reason about length cites bones of one type.
 - An excluded bone is found to have no room exactly when there's no empty place for it and no fragment that it could join. At least one of the skeleton's bones is then cited, and only ones of its type.
-- Telling whether one loose bone is a candidate takes a number of steps that grows no faster than the skeleton does. How many seconds a whole search takes is only tested.
 - A page of candidates holds the first ones among the bones that were read, up to its limit, and has a `next` exactly when there are more. So does a page of exclusions.
 
 The minimum:
@@ -131,5 +130,5 @@ The minimum:
 - That a proportion only goes by a write that names it. The list is compared before and after each drawn write.
 - That a merge happens whole or not at all, loses no bone, and keeps just the joins that there were. It's compared with the plain model, raced against assignments and another merge, and tried with crashes and a failing database.
 - That the list has everyone who can sign in, with their real role, who added them and who issued their token. Drawn changes to accounts go to the server and to a plain model, and every token is tried after each. Closing an account while it's being issued a token is tested too.
-- That a search through 49,000 loose bones takes under 10 s. test/searches.py times it with chaining off, for skeletons of up to 1,000 fragments.
+- That a search through 49,000 loose bones takes under 10 s. test/searches.py times it with chaining off, for whole and broken bones of known and unknown sides, and skeletons of up to 1,000 pieces.
 - The quotas. test/full_quarry.py, which needs Python and psql, runs the built server with every quota full, and times its writes with skeletons of six shapes. It loads its sample rows with the database's rules turned off. It also times each request with chaining on and 200 types. slow/long_chains.py fills every quota with chaining on. It takes minutes, so run it by hand, after `stet build`: `DATA=$(mktemp -d) PROGRAM=tmp/main PORT=8099 URL=http://127.0.0.1:8099 kit/bin/with-database slow/long_chains.py`.

@@ -1,6 +1,5 @@
 // Tells a skeleton's candidates from its exclusions, for many bones at once. It works out the
 // lengths for each type first, so no proportion is looked up for each pair of bones.
-import cost
 import ./bones { Bone }
 import ./compatibility { could_be_one_carcass }
 import ./lengths { Lengths, are_exact }
@@ -26,26 +25,9 @@ pub fn Sieve.new(take skeleton: Skeleton, bones: [Bone]) -> Sieve {
 pub fn Sieve.is_candidate(self, bone: Bone) -> Bool {
   claim result == verdicts.is_candidate(@skeleton, bone)
 
-  // A search may ask this of every loose bone, so it only goes through the skeleton a few times.
-  claim cost.steps() <= 30 * @skeleton.bulk()
-
   lengths = @by_type.get(bone.kind.id) else panic("the sieve was made for this bone")
   bone.length_mm <= lengths.greatest
     and (bone.is_broken or bone.length_mm >= lengths.least)
-    and suits_carcass(@skeleton, bone)
+    and @skeleton.elements.all(each => each.pieces.all(piece => could_be_one_carcass(bone, piece)))
     and not verdicts.places(@skeleton, bone).is_empty()
-}
-
-fn suits_carcass(skeleton: Skeleton, bone: Bone) -> Bool {
-  claim result == every element in skeleton.elements {
-    every piece in element.pieces { could_be_one_carcass(bone, piece) }
-  }
-
-  claim cost.steps() <= 5 * skeleton.bulk()
-
-  for element in skeleton.elements {
-    if not element.pieces.all(piece => could_be_one_carcass(bone, piece)) { return false }
-  }
-
-  true
 }

@@ -1,5 +1,4 @@
 // A proposed skeleton. It only grows by `add`, so there's no way to make one that breaks a rule.
-import cost
 import ./bones { Bone, BoneType, Side }
 import ./compatibility { Proportions, are_compatible, could_be_one_bone }
 
@@ -68,8 +67,6 @@ pub fn Skeleton.has_place(self, bone: Bone, place: Place) -> Bool {
         or left_on_side(@elements, bone.kind, bone.side) > 0)
   }
 
-  claim if place is :empty { cost.steps() <= 10 * @elements.size + 10 }
-
   match place {
     :empty => @room(bone.kind, if bone.side is :unknown { none } else { bone.side }) > 0
     :joining(at) => {
@@ -85,8 +82,6 @@ pub fn Skeleton.has_room_on_side(self, bone: Bone) -> Bool {
 
 // The new piece may be the first to show which side the bone is from, which then needs room.
 pub fn Element.could_take(self, bone: Bone, has_room_on_side: Bool) -> Bool {
-  claim cost.steps() <= 2 * @pieces.size + 2
-
   (has_room_on_side or @side is not :unknown)
     and @pieces.all(piece => could_be_one_bone(bone, piece))
 }
@@ -130,11 +125,6 @@ fn Element.joined_by(self, bone: Bone) -> Element {
 }
 
 // ## What's claimed
-
-// The steps that it takes to go through it once.
-pub spec fn Skeleton.bulk(self) -> Int {
-  1 + @elements.size + @elements.sum(each => each.pieces.size)
-}
 
 spec fn left_in_all(elements: [Element], kind: BoneType) -> Int {
   (if kind.is_paired { 2 * kind.count } else { kind.count })

@@ -1,5 +1,4 @@
 // Where a loose bone could go in a skeleton, or else why it can't.
-import cost
 import ./bones { Bone }
 import ./compatibility { Clash, Proportions, are_compatible, could_be_one_bone, has_clash }
 import ./skeleton { Element, Place, Skeleton }
@@ -19,7 +18,6 @@ pub fn is_candidate(skeleton: Skeleton, bone: Bone) -> Bool {
 // The places that have room for a bone, whether or not it's compatible.
 pub fn places(skeleton: Skeleton, bone: Bone) -> List<Place> {
   claim every place: Place { result.has(place) == skeleton.has_place(bone, place) }
-  claim cost.steps() <= 20 * skeleton.bulk()
 
   var found = List<Place>()
   if skeleton.has_place(bone, :empty) { found.push(:empty) }

@@ -1,5 +1,7 @@
 #!/usr/bin/env python3
 """Times the built server's searches that go through every loose bone, and find nothing."""
+import itertools
+
 from full_quarry import expect, running_server, sql
 
 MAX_SEARCH_SECONDS = 10  # README.md promises this.
@@ -26,11 +28,18 @@ def fragments_of_unknown_side():
 # Every loose bone is alike, so one search finds a page at once, and the other has to try them all.
 def every_shape_of_a_full_skeleton():
     sql("update bone_type set name = repeat('r', 60)")  # Comparing two bones' types compares these.
-    for held_side, elements in [("unknown", 400), ("left", 200), ("unknown", 1)]:
-        sql("delete from bone where skeleton_id = 1")
-        add_ribs("A-", 1000, held_side, True, 1, f"n % {elements}")
-        for side, is_broken in [("left", True), ("unknown", True), ("right", False)]:
-            sql(f"update bone set side = '{side}', is_broken = {is_broken} where skeleton_id is null")
+    for side, is_broken in itertools.product(["left", "unknown"], [True, False]):
+        sql(f"update bone set side = '{side}', is_broken = {is_broken} where skeleton_id is null")
+        for whole_side, wholes, broken_side, places in [
+            ("left", 0, "unknown", 400),
+            ("left", 0, "unknown", 1),
+            ("left", 200, "unknown", 200),
+            ("right", 200, "left", 200),
+            ("unknown", 200, "right", 200),
+        ]:
+            sql("delete from bone where skeleton_id = 1")
+            add_ribs("A-", wholes, whole_side, False, 1, "n")
+            add_ribs("B-", 1000 - wholes, broken_side, True, 1, f"{wholes} + 1 + n % {places}")
             assert sorted(len(search(name)["items"]) for name in ["candidates", "exclusions"]) == [0, 100]
 
 

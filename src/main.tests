@@ -10,43 +10,22 @@ import server/test_db
 import ./drawn_accounts
 import ./drawn_requests
 import ./lost_access { Delay, Loss }
+import ./scenes/helpers {
+  add_account, add_excavator, add_without_token, assign, bone_json, elements_of, expect_chained,
+  expect_misfit, gap_lengths, is_bad_field, is_conflict, issue_token, labels_in, lead, merge,
+  propose, record, record_left, set_chaining, set_proportion, set_role, set_type, with_chain,
+  with_dig, with_hind_and_fore, with_limbs, with_team, with_token,
+}
 
 with scenarios
 
-const admin_token: Str = "the admin's token for tests"
+pub const admin_token: Str = "the admin's token for tests"
 
 // The test database accepts any client, so its password is empty.
 with Keys, KeyChecks =
   FakeKeys.with_keys([("DATABASE_URL", "".bytes), ("ADMIN_TOKEN", admin_token.bytes)])
 
-fn with_server(scene: fn()) { test_db.run(main, database.Migrations.steps, scene) }
-
-fn with_token(name: Str, token: Str) -> TestClient {
-  as_user(name).with_header("authorization", "Bearer {token}")
-}
-
-fn lead() -> TestClient { with_token("admin", admin_token) }
-
-fn add_excavator(name: Str) -> TestClient { add_account(name, "excavator") }
-
-fn add_account(name: Str, role: Str, by: TestClient = lead()) -> TestClient {
-  issue_token(by, add_without_token(by, name, role), name)
-}
-
-fn add_without_token(by: TestClient, name: Str, role: Str) -> Int {
-  by.post("/accounts", json.object().text("name", name).text("role", role).finish()).int_at("id")
-}
-
-fn issue_token(by: TestClient, id: Int, name: Str) -> TestClient {
-  with_token(name, by.post("/accounts/{id}/token", "").text_at("token"))
-}
-
-fn set_type(name: Str, is_paired: Bool, count: Int) -> Reply {
-  lead().put(
-    "/bone-types/{name}",
-    json.object().put("is_paired", is_paired).put("count", count).finish(),
-  )
-}
+pub fn with_server(scene: fn()) { test_db.run(main, database.Migrations.steps, scene) }
 
 // ## Accounts and bone types
 
@@ -146,17 +125,6 @@ test "only a lead says how many of each bone an animal has" {
 
 // ## Who has access
 
-// Starts the server with the leads Ana (2) and Bo (3), whom it gives the scene, and the excavator
-// Cy (4), who has no token. Ana added the other two.
-fn with_team(scene: fn(TestClient, TestClient)) {
-  with_server(() => {
-    ana = add_account("Ana", "lead")
-    bo = add_account("Bo", "lead", by: ana)
-    expect add_without_token(ana, "Cy", "excavator") == 4
-    scene(ana, bo)
-  })
-}
-
 fn listed(id: Int) -> Text { lead().get("/accounts").json_at("items.{id - 1}") }
 
 test "the list shows each account, who added it and who issued its token" {
@@ -191,14 +159,6 @@ test "an older build's accounts are listed, and their tokens work" {
     _ = issue_token(with_token("Ana", "a token from an older build"), 3, "Cy")
     expect listed(3).ends_with(`"has_token":true,"token_by":2}`)
   })
-}
-
-fn set_role(by: TestClient, id: Int, role: Str) -> Reply {
-  by.patch("/accounts/{id}", json.object().text("role", role).finish())
-}
-
-fn is_conflict(reply: Reply, code: Str) -> Bool {
-  reply.status() == 409 and reply.text_at("code") == code
 }
 
 test "closing an account ends its token for good, and leaves what it did" {
@@ -368,40 +328,6 @@ test "a lead may replace their own token, keep their keys, and demote or close t
 
 // ## Bones
 
-// Starts the server with three bone types, and gives the scene an excavator.
-fn with_dig(scene: fn(TestClient)) {
-  with_server(() => {
-    expect set_type("femur", true, 1).status() == 204
-    expect set_type("humerus", true, 1).status() == 204
-    expect set_type("cervical", false, 2).status() == 204
-    scene(add_excavator("ann"))
-  })
-}
-
-fn bone_json(
-  label: Str,
-  kind: Str,
-  side: Str,
-  length_mm: Int,
-  is_broken: Bool = false,
-  maturity: Str = "adult",
-  layer: Int = 1,
-) -> Text {
-  json.object()
-    .put("label", label)
-    .put("type", kind)
-    .put("side", side)
-    .put("length_mm", length_mm)
-    .put("is_broken", is_broken)
-    .put("maturity", maturity)
-    .put("layer", layer)
-    .finish()
-}
-
-fn record(client: TestClient, bones: [Text]) {
-  for bone in bones { expect client.post("/bones", bone).status() == 201 }
-}
-
 test "a bone is recorded once, corrected by anyone, and deleted only by a lead" {
   with_dig(ann => {
     femur = bone_json("F1", "femur", "left", 1800)
@@ -486,10 +412,6 @@ test "a retry gets its answer, even if the first reply is lost" {
 
 // ## Proportions
 
-fn set_proportion(types: Str, min: Str, max: Str) -> Reply {
-  lead().put("/proportions/{types}", "\{\"min\":{min},\"max\":{max}}")
-}
-
 test "a pair of types has one proportion, which only a lead sets" {
   with_dig(ann => {
     expect set_proportion("femur/humerus", "1", "2").status() == 204
@@ -559,20 +481,6 @@ test "of a proportion and the deletion of its type at once, one is refused" {
 }
 
 // ## Skeletons
-
-// Returns the new skeleton's path.
-fn propose(client: TestClient, name: Str, labels: [Str] = []) -> Text {
-  id = client.post("/skeletons", json.object().put("name", name).finish()).int_at("id")
-  path = "/skeletons/{id}"
-  for label in labels { expect assign(client, path, label).status() == 204 }
-  path
-}
-
-fn assign(client: TestClient, skeleton: Str, label: Str, joins: Str? = none) -> Reply {
-  var body = json.object().put("label", label)
-  if joins is some(other) { body = body.put("joins", other) }
-  client.post("{skeleton}/bones", body.finish())
-}
 
 test "a skeleton shows its bones and its gaps" {
   with_dig(ann => {
@@ -928,10 +836,6 @@ test "a quarry from before the database had these rules gets them" {
 
 // ## Candidates and exclusions
 
-fn labels_in(page: Reply) -> List<Text> {
-  List.filled_by(page.int_at("items.size"), at => page.text_at("items.{at}.bone.label"))
-}
-
 test "each loose bone is a candidate, or excluded with a reason" {
   with_dig(ann => {
     expect set_proportion("humerus/femur", "0.7", "0.9").status() == 204
@@ -1036,19 +940,6 @@ test "bones of unknown side or maturity count toward the minimum" {
 
 // ## What the messages say
 
-// Starts the server with four types, of which an animal has one, and two proportions to the femur.
-fn with_limbs(scene: fn()) {
-  with_server(() => {
-    for name in ["femur", "humerus", "tibia", "sacrum"] {
-      expect set_type(name, name != "sacrum", 1).status() == 204
-    }
-
-    expect set_proportion("humerus/femur", "0.7", "0.9").status() == 204
-    expect set_proportion("tibia/femur", "0.55", "0.65").status() == 204
-    scene()
-  })
-}
-
 test "bones of two types that rule out a length each get their own proportion" {
   with_limbs(() => {
     record(lead(), [
@@ -1097,18 +988,6 @@ test "an unpaired bone isn't said to be on each side" {
 
 // ## A gap's lengths
 
-// Returns the least and the greatest length of the skeleton's gap for a type.
-fn gap_lengths(skeleton: Str, kind: Str) -> (Int?, Int?) {
-  shown = json.parse(lead().get(skeleton).body)
-  for gap in shown.at("gaps").items() {
-    if gap.at("type").text() == kind {
-      return (gap.at("min_length_mm").opt_int(), gap.at("max_length_mm").opt_int())
-    }
-  }
-
-  panic("there's no gap for {kind}")
-}
-
 test "a gap's lengths suit every bone, so the least may exceed the greatest" {
   with_limbs(() => {
     record(lead(), [
@@ -1145,46 +1024,6 @@ test "a gap's length is left out if it rules out nothing, and is 20001 or 0 if i
 }
 
 // ## Chaining
-
-fn set_chaining(is_on: Bool, by: TestClient = lead()) -> Reply {
-  by.put("/chaining", json.object().put("is_on", is_on).finish())
-}
-
-// Starts the server with five limb bones. Proportions tie the ulna to the humerus, that to the
-// femur, and that to the tibia.
-fn with_chain(is_on: Bool, scene: fn()) {
-  with_server(() => {
-    for name in ["femur", "humerus", "scapula", "tibia", "ulna"] {
-      expect set_type(name, true, 1).status() == 204
-    }
-
-    expect set_proportion("humerus/femur", "0.7", "0.9").status() == 204
-    expect set_proportion("tibia/femur", "0.55", "0.65").status() == 204
-    expect set_proportion("ulna/humerus", "0.6", "0.7").status() == 204
-    if is_on { expect set_chaining(true).status() == 204 }
-    scene()
-  })
-}
-
-// Records whole left bones of a type, labeled by its initial and a number from 1.
-fn record_left(kind: Str, lengths: [Int]) {
-  for at, length_mm in lengths {
-    record(lead(), [bone_json("{kind[..1].upper_ascii()}{at + 1}", kind, "left", length_mm)])
-  }
-}
-
-// Expects the reason at `path` to cite one bone, by a chain. `through` is JSON.
-fn expect_chained(reply: Reply, path: Str, code: Str, cited: Str, through: Str) {
-  expect reply.text_at("{path}.code") == code
-  expect reply.json_at("{path}.bones") == "[\"{cited}\"]"
-  expect reply.json_at("{path}.through") == through
-}
-
-fn expect_misfit(reply: Reply, bone: Str, code: Str, cited: Str, through: Str) {
-  expect is_conflict(reply, "does_not_fit") and reply.text_at("bone") == bone
-  expect reply.int_at("reasons.size") == 1
-  expect_chained(reply, "reasons.0", code, cited, through)
-}
 
 test "chaining starts off, and once a lead turns it on, a tibia has to suit a humerus" {
   with_chain(false, () => {
@@ -1455,35 +1294,6 @@ test "of two writes at once that would break a chain together, one is refused" {
 }
 
 // ## Merging
-
-// Both skeletons are given by their paths.
-fn merge(client: TestClient, from: Str, into: Str) -> Reply {
-  client.post("{into}/merge", "\{\"from\":{from.trim_prefix("/skeletons/")}}")
-}
-
-// Returns the labels of each element's pieces, as in "R1+R2".
-fn elements_of(skeleton: Str) -> List<Text> {
-  shown = lead().get(skeleton)
-  List.filled_by(shown.int_at("elements.size"), at => {
-    pieces = "elements.{at}.pieces"
-    List
-      .filled_by(shown.int_at("{pieces}.size"), nth => shown.text_at("{pieces}.{nth}.label"))
-      .join("+")
-  })
-}
-
-fn is_bad_field(reply: Reply, field: Str) -> Bool {
-  reply.status() == 400 and reply.text_at("field") == field
-}
-
-// Gives the scene the paths of a skeleton that has the femur F1, and one that has the humerus H1.
-fn with_hind_and_fore(scene: fn(Str, Str)) {
-  with_limbs(() => {
-    record_left("femur", [1800])
-    record_left("humerus", [1400])
-    scene(propose(lead(), "Hind", ["F1"]), propose(lead(), "Fore", ["H1"]))
-  })
-}
 
 fn record_broken_ribs(labels: [Str]) {
   expect set_type("rib", true, 10).status() == 204

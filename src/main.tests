@@ -975,6 +975,7 @@ test "the minimum gives no maturity for a bone whose maturity is unknown" {
 
 test "an unpaired bone isn't said to be on each side" {
   with_limbs(() => {
+    expect set_type("sacrum", false, 1).status() == 204
     record(lead(), ["S1", "S2"].map(label => bone_json(label, "sacrum", "midline", 900, layer: 3)))
     excluded = lead().get("{propose(lead(), "A", ["S1"])}/exclusions")
     expect labels_in(excluded) == ["S2"]
@@ -1013,6 +1014,7 @@ test "a gap's length is left out if it rules out nothing, and is 20001 or 0 if i
     (20_000, "1000", (20_001, none)),
   ]
   with_limbs(() => {
+    expect set_type("sacrum", false, 1).status() == 204
     record(lead(), [bone_json("F1", "femur", "left", 1)])
     skeleton = propose(lead(), "A", ["F1"])
     for (length_mm, ratio, lengths) in cases {

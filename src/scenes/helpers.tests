@@ -159,39 +159,35 @@ pub fn with_team(scene: fn(TestClient, TestClient)) {
   })
 }
 
-// Starts the server with three bone types, and gives the scene an excavator.
+// An animal has one of each on each side.
+fn add_paired_types(names: [Str]) {
+  for name in names { expect set_type(name, true, 1).status() == 204 }
+}
+
+// Starts with three bone types and no proportions, and gives the scene an excavator.
 pub fn with_dig(scene: fn(TestClient)) {
   with_server(() => {
-    expect set_type("femur", true, 1).status() == 204
-    expect set_type("humerus", true, 1).status() == 204
+    add_paired_types(["femur", "humerus"])
     expect set_type("cervical", false, 2).status() == 204
     scene(add_excavator("ann"))
   })
 }
 
-// Starts the server with four types, of which an animal has one, and two proportions to the femur.
+// Starts with a humerus and a tibia that each have a proportion to the femur.
 pub fn with_limbs(scene: fn()) {
   with_server(() => {
-    for name in ["femur", "humerus", "tibia", "sacrum"] {
-      expect set_type(name, name != "sacrum", 1).status() == 204
-    }
-
+    add_paired_types(["femur", "humerus", "tibia"])
     expect set_proportion("humerus/femur", "0.7", "0.9").status() == 204
     expect set_proportion("tibia/femur", "0.55", "0.65").status() == 204
     scene()
   })
 }
 
-// Starts the server with five limb bones. Proportions tie the ulna to the humerus, that to the
-// femur, and that to the tibia.
+// Adds to those limbs an ulna, which has a proportion to the humerus, and a scapula, which has
+// none.
 pub fn with_chain(is_on: Bool, scene: fn()) {
-  with_server(() => {
-    for name in ["femur", "humerus", "scapula", "tibia", "ulna"] {
-      expect set_type(name, true, 1).status() == 204
-    }
-
-    expect set_proportion("humerus/femur", "0.7", "0.9").status() == 204
-    expect set_proportion("tibia/femur", "0.55", "0.65").status() == 204
+  with_limbs(() => {
+    add_paired_types(["scapula", "ulna"])
     expect set_proportion("ulna/humerus", "0.6", "0.7").status() == 204
     if is_on { expect set_chaining(true).status() == 204 }
     scene()

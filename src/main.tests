@@ -9,21 +9,22 @@ import server/scenarios { Reply, TestClient, anonymous, as_user, start, wait }
 import server/test_db
 import ./drawn_accounts
 import ./drawn_requests
-import ./lost_access { Delay, Loss }
 import ./scenes/helpers {
   add_account, add_excavator, add_without_token, assign, bone_json, elements_of, expect_chained,
-  expect_misfit, gap_lengths, is_bad_field, is_conflict, issue_token, labels_in, lead, merge,
-  propose, record, record_left, set_chaining, set_proportion, set_role, set_type, with_chain,
+  expect_misfit, gap_lengths, is_bad_field, is_conflict, issue_token, labels_in, lead, listed,
+  merge, propose, record, record_left, set_chaining, set_proportion, set_role, set_type, with_chain,
   with_dig, with_hind_and_fore, with_limbs, with_team, with_token,
 }
 
 with scenarios
+with Keys, KeyChecks = fake_keys()
 
 pub const admin_token: Str = "the admin's token for tests"
 
 // The test database accepts any client, so its password is empty.
-with Keys, KeyChecks =
+pub fn fake_keys() -> FakeKeys {
   FakeKeys.with_keys([("DATABASE_URL", "".bytes), ("ADMIN_TOKEN", admin_token.bytes)])
+}
 
 pub fn with_server(scene: fn()) { test_db.run(main, database.Migrations.steps, scene) }
 
@@ -125,8 +126,6 @@ test "only a lead says how many of each bone an animal has" {
 
 // ## Who has access
 
-fn listed(id: Int) -> Text { lead().get("/accounts").json_at("items.{id - 1}") }
-
 test "the list shows each account, who added it and who issued its token" {
   with_team((_, bo) => {
     accounts = [
@@ -225,87 +224,6 @@ test "nobody changes or closes the first lead, or an account that isn't there" {
       }
     }
   })
-}
-
-test "a token that's issued while its account is closed never works" {
-  with_team((ana, bo) => {
-    replies = simulate(only: [], () => {
-      tasks.map_index(2, i => {
-        if i == 0 { ana.post("/accounts/3/token", "") } else { lead().delete("/accounts/3") }
-      })
-    })
-
-    expect replies[1].status() == 204
-    if not is_conflict(replies[0], "account_closed") {
-      expect with_token("Bo", replies[0].text_at("token")).get("/bones").status() == 401
-    }
-
-    expect bo.get("/bones").status() == 401
-    expect listed(3).ends_with(`"is_closed":true,"has_token":false,"added_by":2}`)
-  })
-}
-
-test "of two leads who close each other at once, one is left" {
-  with_team((ana, bo) => {
-    statuses = simulate(only: [], () => {
-      tasks.map_index(2, i => [ana, bo][i].delete("/accounts/{3 - i}").status())
-    })
-
-    expect statuses.sorted() == [204, 401]
-    expect [ana, bo].map(caller => caller.get("/accounts").status() == 200)
-      == statuses.map(status => status == 204)
-  })
-}
-
-// A caller signs in as their headers arrive, and can then keep the body back. The library only
-// signs them in again if that takes seconds.
-test "a write that was held back gets no rights that its caller has since lost" {
-  is_closed = each(true, false)
-  (method, path, body, as_excavator) = each(
-    ("PATCH", "/accounts/3", `{"role":"lead"}`, 403),
-    ("POST", "/accounts", `{"name":"Bo again","role":"lead"}`, 403),
-    ("POST", "/accounts/2/token", "{" ".repeat(20)}", 403),
-    ("PUT", "/bone-types/femur", `{"is_paired":true,"count":1}`, 403),
-    ("POST", "/skeletons", `{"name":"A"}`, 201),
-  )
-  with_team((_, bo) => {
-    replies = tasks.map_index(2, i => {
-      if i == 0 { return bo.with_slow_body(1s).call(method, path, body) }
-      wait(500ms)
-      if is_closed { lead().delete("/accounts/3") } else { set_role(lead(), 3, "excavator") }
-    })
-
-    expect replies[1].status() == 204
-    expect replies[0].status() == if is_closed { 401 } else { as_excavator }
-  })
-}
-
-test "writes that were held back get 401 once their token is replaced" {
-  held = [
-    ("/accounts/2/token", `{}`),
-    ("/accounts", `{"name":"Ana again","role":"lead"}`),
-    ("/skeletons", `{"name":"A"}`),
-  ]
-  with_server(() => {
-    ana = add_account("Ana", "lead")
-    replies = tasks.map_index(4, i => {
-      if held.get(i) is some((path, body)) { return ana.with_slow_body(1s).post(path, body) }
-      wait(300ms)
-      lead().post("/accounts/2/token", "")
-    })
-
-    expect replies.map(reply => reply.status()) == [401, 401, 401, 201]
-    accounts = with_token("Ana", replies[3].text_at("token")).get("/accounts")
-    expect accounts.int_at("items.size") == 2 and accounts.int_at("items.1.token_by") == 1
-    expect lead().get("/skeletons").int_at("items.size") == 0
-  })
-}
-
-test "no write outlasts its caller's access, wherever it's held up" {
-  set_time_limit(2m)
-  delays: List<Delay> = [:stalled, :slow_body(1s), :slow_body(5s)]
-  (loss, delay) = (each(Loss.all), delays[each(0..3)])
-  with_server(() => lost_access.run(lead(), loss, delay))
 }
 
 test "a lead may replace their own token, keep their keys, and demote or close themselves" {
@@ -436,18 +354,6 @@ test "a proportion that makes no sense is refused" {
     // Taken both ways round, this would only allow femora of exactly the same length.
     expect set_proportion("femur/femur", "1", "1.1").status() == 400
     expect set_proportion("femur/femur", "0.9", "1.1").status() == 204
-  })
-}
-
-test "a proportion that's being set isn't saved once its lead is demoted" {
-  with_dig(ann => {
-    bo = add_account("Bo", "lead")
-    reply = lost_access.send_stalled(
-      () => bo.put("/proportions/humerus/femur", `{"min":0.7,"max":0.9}`),
-      () => { expect set_role(lead(), 3, "excavator").status() == 204 },
-    )
-
-    expect reply.status() == 403 and ann.get("/proportions").int_at("items.size") == 0
   })
 }
 
@@ -1521,20 +1427,6 @@ test "whatever fails, a merge happens whole or not at all, and a retry finishes 
 
     expect merge(client, fore, into: hind).status() == 204
     expect elements_of(hind) == ["F1", "H1"] and lead().get(fore).status() == 404
-  })
-}
-
-test "a merge that has begun isn't saved once its account is closed, or its token replaced" {
-  (method, path, status) = each(("DELETE", "/accounts/2", 204), ("POST", "/accounts/2/token", 201))
-  with_hind_and_fore((hind, fore) => {
-    ann = add_excavator("ann")
-    reply = lost_access.send_stalled(
-      () => merge(ann, fore, into: hind),
-      () => { expect lead().call(method, path, "").status() == status },
-    )
-
-    expect reply.status() == 401
-    expect elements_of(hind) == ["F1"] and elements_of(fore) == ["H1"]
   })
 }
 

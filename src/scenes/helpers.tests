@@ -106,6 +106,9 @@ pub fn is_bad_field(reply: Reply, field: Str) -> Bool {
   reply.status() == 400 and reply.text_at("field") == field
 }
 
+// Returns an account's JSON, as the list shows it.
+pub fn listed(id: Int) -> Text { lead().get("/accounts").json_at("items.{id - 1}") }
+
 pub fn labels_in(page: Reply) -> List<Text> {
   List.filled_by(page.int_at("items.size"), at => page.text_at("items.{at}.bone.label"))
 }
@@ -160,7 +163,7 @@ pub fn with_team(scene: fn(TestClient, TestClient)) {
 }
 
 // An animal has one of each on each side.
-fn add_paired_types(names: [Str]) {
+pub fn add_paired_types(names: [Str]) {
   for name in names { expect set_type(name, true, 1).status() == 204 }
 }
 

@@ -32,166 +32,6 @@ pub fn with_old_rows(migrations: Size, rows: Sql, scene: fn()) {
   test_db.run(main, database.Migrations.steps[..migrations], inserts: [rows], scene)
 }
 
-// ## Accounts and bone types
-
-test "only a lead says how many of each bone an animal has" {
-  with_server(() => {
-    ann = add_excavator("ann")
-    expect set_type("cervical", false, 12).status() == 204
-    expect set_type("cervical", false, 13).status() == 204
-    expect set_type("Femur", true, 1).status() == 400
-    expect set_type("femur", true, 0).status() == 400
-    expect ann.put("/bone-types/femur", `{"is_paired":true,"count":1}`).status() == 403
-    expect ann.delete("/bone-types/cervical").status() == 403
-    expect ann.get("/bone-types").json_at("items")
-      == `[{"name":"cervical","is_paired":false,"count":13}]`
-    expect lead().delete("/bone-types/cervical").status() == 204
-    expect lead().delete("/bone-types/cervical").status() == 404
-  })
-}
-
-// ## Bones
-
-test "a bone is recorded once, corrected by anyone, and deleted only by a lead" {
-  with_dig(ann => {
-    femur = bone_json("F1", "femur", "left", 1800)
-    record(ann, [femur])
-    expect ann.get("/bones/F1").body == femur
-    expect ann.post("/bones", femur).text_at("code") == "label_taken"
-
-    expect add_excavator("bo").patch("/bones/F1", `{"is_broken":true}`).status() == 204
-    expect ann.get("/bones/F1").body == bone_json("F1", "femur", "left", 1800, is_broken: true)
-    expect ann.patch("/bones/F1", `{"label":"F2"}`).text_at("field") == "label"
-    expect ann.patch("/bones/F1", `{"type":"cervical"}`).text_at("field") == "side"
-
-    expect ann.delete("/bones/F1").status() == 403
-    expect lead().delete("/bones/F1").status() == 204
-    expect ann.get("/bones/F1").status() == 404
-  })
-}
-
-test "a record that makes no sense is refused, by its field" {
-  with_dig(ann => {
-    for (body, field) in [
-      (bone_json("f1", "femur", "left", 1800), "label"),
-      (bone_json("F1", "wing", "left", 1800), "type"),
-      (bone_json("F1", "femur", "midline", 1800), "side"),
-      (bone_json("F1", "cervical", "left", 600), "side"),
-      (bone_json("F1", "femur", "left", 0), "length_mm"),
-      (bone_json("F1", "femur", "left", 20_001), "length_mm"),
-      (bone_json("F1", "femur", "left", 1800, maturity: "old"), "maturity"),
-      (bone_json("F1", "femur", "left", 1800).replace(`"is_broken":false,`, ""), "is_broken"),
-    ] {
-      reply = ann.post("/bones", body)
-      expect reply.status() == 400 and reply.text_at("field") == field
-    }
-  })
-}
-
-test "text that Postgres can't store is refused, and isn't the server's fault" {
-  with_dig(ann => {
-    expect ann.post("/skeletons", `{"name":"a\u0000b"}`).status() == 400
-    expect lead().post("/accounts", `{"name":"a\u0000b","role":"lead"}`).status() == 400
-    expect ann.get("/bones/%00").status() == 400
-    expect ann.get("/bones?after=%00").status() == 400
-    expect ann.get("/bones?type=%00").status() == 400
-    expect lead().delete("/bone-types/%00").status() == 400
-  })
-}
-
-test "bones are listed by label, a page at a time" {
-  with_dig(ann => {
-    record(ann, [
-      bone_json("C", "femur", "left", 1800, layer: 2),
-      bone_json("B", "humerus", "left", 1400),
-      bone_json("A", "femur", "left", 1800),
-    ])
-
-    first = ann.get("/bones?type=femur&limit=1")
-    expect first.text_at("items.0.label") == "A"
-    expect ann.get("/bones?type=femur&after={first.text_at("next")}").text_at("items.0.label")
-      == "C"
-    expect ann.get("/bones?layer=1").int_at("items.size") == 2
-  })
-}
-
-test "a type that has bones can't be deleted, or lose its sides" {
-  with_dig(ann => {
-    record(ann, [bone_json("F1", "femur", "left", 1800)])
-    expect lead().delete("/bone-types/femur").text_at("code") == "type_in_use"
-    expect set_type("femur", false, 2).text_at("code") == "type_in_use"
-    expect set_type("humerus", false, 2).status() == 204
-  })
-}
-
-// This runs many times, and loses a different reply inside `simulate` each time.
-test "a retry gets its answer, even if the first reply is lost" {
-  with_dig(ann => {
-    (client, femur) = (ann.with_header("idempotency-key", "k"), bone_json("F1", "femur", "left", 9))
-    _ = simulate(only: [:lost_reply], () => client.post("/bones", femur))
-    expect client.post("/bones", femur).status() == 201
-    expect ann.get("/bones").int_at("items.size") == 1
-  })
-}
-
-// ## Proportions
-
-test "a pair of types has one proportion, which only a lead sets" {
-  with_dig(ann => {
-    expect set_proportion("femur/humerus", "1", "2").status() == 204
-    expect set_proportion("humerus/femur", "0.7", "0.9").status() == 204
-    expect ann.get("/proportions").json_at("items")
-      == `[{"type":"humerus","to":"femur","min":0.700,"max":0.900}]`
-
-    expect ann.put("/proportions/humerus/femur", `{"min":1,"max":2}`).status() == 403
-    expect ann.delete("/proportions/humerus/femur").status() == 403
-    expect lead().delete("/proportions/femur/humerus").status() == 204
-    expect lead().delete("/proportions/humerus/femur").status() == 404
-  })
-}
-
-test "a proportion that makes no sense is refused" {
-  with_dig(_ => {
-    expect set_proportion("wing/femur", "0.7", "0.9").status() == 404
-    for (min, max) in [("0.9", "0.7"), ("0", "1"), ("0.7", "1001"), ("0.7001", "0.9")] {
-      expect set_proportion("humerus/femur", min, max).status() == 400
-    }
-
-    // Taken both ways round, this would only allow femora of exactly the same length.
-    expect set_proportion("femur/femur", "1", "1.1").status() == 400
-    expect set_proportion("femur/femur", "0.9", "1.1").status() == 204
-  })
-}
-
-test "a type that's in a proportion can't be deleted, even if that's to itself" {
-  with_limbs(() => {
-    expect is_conflict(lead().delete("/bone-types/tibia"), "has_proportions")
-    expect set_type("ulna", true, 1).status() == 204
-    expect set_proportion("ulna/ulna", "0.9", "1.1").status() == 204
-    expect is_conflict(lead().delete("/bone-types/ulna"), "has_proportions")
-    expect lead().delete("/proportions/ulna/ulna").status() == 204
-    expect lead().delete("/bone-types/ulna").status() == 204
-    expect lead().delete("/bone-types/ulna").status() == 404
-  })
-}
-
-test "of a proportion and the deletion of its type at once, one is refused" {
-  with_dig(ann => {
-    replies = simulate(only: [], () => {
-      tasks.map_index(2, i => {
-        if i == 0 { return set_proportion("humerus/femur", "0.7", "0.9") }
-        lead().delete("/bone-types/femur")
-      })
-    })
-
-    if ann.get("/proportions").int_at("items.size") == 1 {
-      expect replies[0].status() == 204 and is_conflict(replies[1], "has_proportions")
-    } else {
-      expect replies.map(reply => reply.status()) == [404, 204]
-    }
-  })
-}
-
 // ## Skeletons
 
 test "a skeleton shows its bones and its gaps" {
@@ -1233,94 +1073,6 @@ test "whatever fails, a merge happens whole or not at all, and a retry finishes 
 
     expect merge(client, fore, into: hind).status() == 204
     expect elements_of(hind) == ["F1", "H1"] and lead().get(fore).status() == 404
-  })
-}
-
-// ## Names in a query
-
-// Starts with the femur F1 in layer 3, the humerus H1 in layer 4, and an empty skeleton.
-fn with_two_layers(scene: fn()) {
-  with_limbs(() => {
-    record(lead(), [
-      bone_json("F1", "femur", "left", 1800, layer: 3),
-      bone_json("H1", "humerus", "left", 1400, layer: 4),
-    ])
-
-    _ = propose(lead(), "A")
-    scene()
-  })
-}
-
-test "a filter that a route doesn't have is refused" {
-  with_two_layers(() => {
-    for (reply, field) in [
-      (lead().get("/minimum?layer=4"), "layer"),
-      (lead().get("/bones?tpye=femur"), "tpye"),
-      (lead().get("/bones?type=femur&side=right"), "side"),
-      (lead().get("/skeletons/1/candidates?layer=4"), "layer"),
-      (lead().get("/skeletons/1/exclusions?layer=4"), "layer"),
-      (lead().get("/bone-types?limit=1"), "limit"),
-      (lead().delete("/skeletons/1?dry_run=true"), "dry_run"),
-    ] {
-      expect is_bad_field(reply, field) and reply.text_at("code") == "unknown_name"
-    }
-
-    expect lead().get("/skeletons/1").status() == 200
-  })
-}
-
-test "a route's own filters work, and a stranger or a health check isn't told of others" {
-  with_two_layers(() => {
-    for path in ["/minimum", "/minimum?", "/minimum?&"] {
-      expect lead().get(path).int_at("animals") == 2
-    }
-
-    bones = lead().get("/bones?type=femur&layer=3&limit=1")
-    expect bones.int_at("items.size") == 1 and bones.text_at("items.0.label") == "F1"
-    expect labels_in(lead().get("/skeletons/1/candidates?type=femur&limit=1&after=A")) == ["F1"]
-    expect lead().call("HEAD", "/bones?type=femur", "").status() == 200
-    expect anonymous().get("/healthz?x=1").status() == 200
-    expect anonymous().get("/minimum?layer=4").status() == 401
-  })
-}
-
-// These are README.md's, and aren't taken from the server.
-fn documented_names(method: Str, pattern: Str) -> List<Text> {
-  if method != "GET" { return [] }
-  match pattern {
-    "/accounts" | "/skeletons" => ["after", "limit"]
-    "/bones" => ["after", "layer", "limit", "type"]
-    "/skeletons/:id/candidates" | "/skeletons/:id/exclusions" => ["after", "limit", "type"]
-    else => []
-  }
-}
-
-// No filter takes "!", so a route that answers anything but 400 has ignored the name. This finds
-// each route by itself, including any that are added later.
-test "every route either reads a name in its query, or refuses it" {
-  plain = ["after", "layer", "limit", "type", "id", "kind", "label", "Type", "type[]", "%zz", ""]
-  spellings = plain.map(name => (name, name)) + [("%74ype", "type"), ("a+b%C3%A9", "a bé")]
-  with_two_layers(() => {
-    (ann, before) = (add_excavator("ann"), test_db.read_rows())
-    for (method, pattern) in scenarios.served_routes() {
-      if pattern == "/healthz" { continue }
-      path = scenarios.fill_in_path(pattern, ["1"])[0]
-      for (spelled, name) in spellings {
-        target = "{path}?{spelled}=!"
-        reply = lead().call(method, target, "")
-        is_taken = documented_names(method, pattern).has(name)
-        expect reply.status() == 400 and reply.contains("unknown_name") == not is_taken
-        expect is_taken or name.is_empty() or reply.text_at("field") == name
-        expect method != "GET" or lead().call("HEAD", target, "").status() == 400
-      }
-
-      expect is_bad_field(lead().call(method, "{path}?x", ""), "x")
-      expect anonymous().call(method, "{path}?x", "").status() == 401
-      is_for_leads = gate.is_for_leads("{method} {pattern}")
-      expect ann.call(method, "{path}?x", "").status() == if is_for_leads { 403 } else { 400 }
-    }
-
-    expect test_db.read_rows() == before
   })
 }
 

@@ -19,7 +19,7 @@ import ./reasons
 import ./skeleton_routes
 import ./bone_routes
 
-const longest_computation = 60s
+pub const longest_computation = 60s
 
 fn add_routes(edit router: access.Router) {
   claim before http.Router.adds(_, route, _) {

@@ -1,20 +1,36 @@
 // Sends the server a drawn sequence of writes, and compares its replies with dig_model's.
 import format
 import json { Json }
+import keys { KeyChecks }
 import random { Rng }
 import server/scenarios { Reply, TestClient }
-import ./bones { Maturity, Side }
-import ./census
-import ./dig_model { Answer, Dig, Write }
-import ./model { Tenths }
-import ./views { BoneRecord }
-import ./wording { Group, Said }
+import ../bones { Maturity, Side }
+import ../census
+import ../dig_model { Answer, Dig, Write }
+import ../main { fake_keys, with_server }
+import ../model { Tenths }
+import ../views { BoneRecord }
+import ../wording { Group, Said }
+import ./helpers
+
+with scenarios
+with Keys, KeyChecks = fake_keys()
+
+test "the server answers drawn requests as a plain model of the dig does" (seed: u64) {
+  set_time_limit(2m)
+  with_server(() => run(helpers.lead(), seed))
+}
+
+test "no drawn write takes a proportion that it doesn't name" (seed: u64) {
+  set_time_limit(2m)
+  with_server(() => run_without_bones(helpers.lead(), seed))
+}
 
 const type_names: List<Text> = ["cervical", "femur", "rib"]
 const rare_type: Str = "tibia"  // It seldom has bones, so it can be deleted.
 
 // Draws only types, proportions and chaining. With no bones, nothing else keeps a type from going.
-pub fn run_without_bones(lead: TestClient, seed: u64) {
+fn run_without_bones(lead: TestClient, seed: u64) {
   var rng = random.new(seed), dig = Dig {}
   for _ in 0..60 {
     (kind, to) = (pick(edit rng, type_names), pick(edit rng, type_names))
@@ -30,7 +46,7 @@ pub fn run_without_bones(lead: TestClient, seed: u64) {
   compare_all(lead, dig)
 }
 
-pub fn run(lead: TestClient, seed: u64) {
+fn run(lead: TestClient, seed: u64) {
   var rng = random.new(seed), dig = Dig {}
   for name in type_names + [rare_type] {
     write(lead, edit dig, :set_type(name, name != "cervical", 2))

@@ -4,8 +4,8 @@ import tasks
 import server/scenarios
 import ../main { fake_keys, with_server }
 import ./helpers {
-  add_excavator, bone_json, is_conflict, lead, record, set_proportion, set_type, with_dig,
-  with_limbs,
+  add_excavator, bone_json, is_bad_field, is_conflict, lead, record, set_proportion, set_type,
+  with_dig, with_limbs,
 }
 
 with scenarios
@@ -26,6 +26,16 @@ test "only a lead says how many of each bone an animal has" {
       == `[{"name":"cervical","is_paired":false,"count":13}]`
     expect lead().delete("/bone-types/cervical").status() == 204
     expect lead().delete("/bone-types/cervical").status() == 404
+  })
+}
+
+test "a type's name has at most 60 characters, and its count is at most 200" {
+  with_server(() => {
+    expect set_type("a".repeat(60), true, 200).status() == 204
+    expect is_bad_field(set_type("rib", true, 201), "count")
+    refusal = set_type("a".repeat(61), true, 200)
+    expect is_bad_field(refusal, "name")
+    expect refusal.text_at("error") == "name: must be 1 to 60 lower-case letters, digits or hyphens"
   })
 }
 
@@ -57,6 +67,7 @@ test "a pair of types has one proportion, which only a lead sets" {
 test "a proportion that makes no sense is refused" {
   with_dig(_ => {
     expect set_proportion("wing/femur", "0.7", "0.9").status() == 404
+    expect set_proportion("wing/femur", "2", "1").status() == 404
     for (min, max) in [("0.9", "0.7"), ("0", "1"), ("0.7", "1001"), ("0.7001", "0.9")] {
       expect set_proportion("humerus/femur", min, max).status() == 400
     }

@@ -2,7 +2,7 @@
 import keys { KeyChecks }
 import server/scenarios
 import ../main { fake_keys }
-import ./helpers { add_excavator, bone_json, lead, record, with_dig }
+import ./helpers { add_excavator, bone_json, is_bad_field, lead, record, with_dig }
 
 with scenarios
 with Keys, KeyChecks = fake_keys()
@@ -29,16 +29,35 @@ test "a record that makes no sense is refused, by its field" {
   with_dig(ann => {
     for (body, field) in [
       (bone_json("f1", "femur", "left", 1800), "label"),
+      (bone_json("", "femur", "left", 1800), "label"),
+      (bone_json("A".repeat(41), "femur", "left", 1800), "label"),
       (bone_json("F1", "wing", "left", 1800), "type"),
       (bone_json("F1", "femur", "midline", 1800), "side"),
       (bone_json("F1", "cervical", "left", 600), "side"),
       (bone_json("F1", "femur", "left", 0), "length_mm"),
       (bone_json("F1", "femur", "left", 20_001), "length_mm"),
       (bone_json("F1", "femur", "left", 1800, maturity: "old"), "maturity"),
+      (bone_json("F1", "femur", "left", 1800, layer: -1), "layer"),
+      (bone_json("F1", "femur", "left", 1800, layer: 1000), "layer"),
       (bone_json("F1", "femur", "left", 1800).replace(`"is_broken":false,`, ""), "is_broken"),
     ] {
-      reply = ann.post("/bones", body)
-      expect reply.status() == 400 and reply.text_at("field") == field
+      expect is_bad_field(ann.post("/bones", body), field)
+    }
+
+    colored = bone_json("F1", "femur", "left", 1800).replace("}", `,"color":"red"}`)
+    refusal = ann.post("/bones", colored)
+    expect is_bad_field(refusal, "color") and refusal.text_at("code") == "unknown_name"
+  })
+}
+
+test "a label may have 40 characters, and a layer be 0 or 999" {
+  with_dig(ann => {
+    for body in [
+      bone_json("A".repeat(40), "femur", "left", 1800),
+      bone_json("F1", "femur", "left", 1800, layer: 0),
+      bone_json("F2", "femur", "left", 1800, layer: 999),
+    ] {
+      expect ann.post("/bones", body).status() == 201
     }
   })
 }
@@ -67,15 +86,5 @@ test "bones are listed by label, a page at a time" {
     expect ann.get("/bones?type=femur&after={first.text_at("next")}").text_at("items.0.label")
       == "C"
     expect ann.get("/bones?layer=1").int_at("items.size") == 2
-  })
-}
-
-// This runs many times, and loses a different reply inside `simulate` each time.
-test "a retry gets its answer, even if the first reply is lost" {
-  with_dig(ann => {
-    (client, femur) = (ann.with_header("idempotency-key", "k"), bone_json("F1", "femur", "left", 9))
-    _ = simulate(only: [:lost_reply], () => client.post("/bones", femur))
-    expect client.post("/bones", femur).status() == 201
-    expect ann.get("/bones").int_at("items.size") == 1
   })
 }

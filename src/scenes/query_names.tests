@@ -84,6 +84,7 @@ test "every route either reads a name in its query, or refuses it" {
         is_taken = documented_names(method, pattern).has(name)
         expect reply.status() == 400 and reply.contains("unknown_name") == not is_taken
         expect is_taken or name.is_empty() or reply.text_at("field") == name
+        expect not (name.is_empty() and reply.body.contains(`"field"`))
         expect method != "GET" or lead().call("HEAD", target, "").status() == 400
       }
 

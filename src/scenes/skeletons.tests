@@ -4,8 +4,8 @@ import tasks
 import server/scenarios
 import ../main { fake_keys }
 import ./helpers {
-  add_excavator, assign, bone_json, gap_lengths, lead, propose, record, set_proportion, set_type,
-  with_dig, with_limbs,
+  add_excavator, assign, bone_json, elements_of, gap_lengths, labels_in, lead, propose, record,
+  set_proportion, set_type, with_dig, with_limbs,
 }
 
 with scenarios
@@ -75,6 +75,34 @@ test "joined fragments stay one bone, whichever is taken out" {
     expect ann.delete("{skeleton}/bones/F2").status() == 204
     shown = ann.get(skeleton)
     expect shown.int_at("elements.size") == 2 and shown.int_at("elements.0.pieces.size") == 2
+  })
+}
+
+test "a piece gives its bone a side and a length, until it's deleted" {
+  with_limbs(() => {
+    record(lead(), [
+      bone_json("F1", "femur", "unknown", 500, is_broken: true, layer: 3),
+      bone_json("F2", "femur", "left", 600, is_broken: true, layer: 3),
+      bone_json("F3", "femur", "left", 1800, layer: 3),
+    ])
+
+    skeleton = propose(lead(), "A", ["F1"])
+    expect assign(lead(), skeleton, "F2", joins: "F1").status() == 204
+    joined = lead().get(skeleton)
+    expect elements_of(skeleton) == ["F1+F2"] and joined.text_at("elements.0.type") == "femur"
+    expect joined.text_at("elements.0.side") == "left"
+    expect joined.json_at("gaps.0.sides") == `["right"]`
+    expect gap_lengths(skeleton, "humerus") == (420, none)
+    excluded = lead().get("{skeleton}/exclusions")
+    expect labels_in(excluded) == ["F3"] and excluded.text_at("items.0.reasons.0.code") == "no_room"
+    expect excluded.json_at("items.0.reasons.0.bones") == `["F1","F2"]`
+
+    expect lead().delete("/bones/F2").status() == 204
+    alone = lead().get(skeleton)
+    expect alone.text_at("elements.0.side") == "unknown"
+    expect alone.json_at("gaps.0.sides") == `["left","right"]`
+    expect gap_lengths(skeleton, "humerus") == (350, none)
+    expect labels_in(lead().get("{skeleton}/candidates")) == ["F3"]
   })
 }
 

@@ -5,11 +5,11 @@ import sql { Row }
 import server/auth
 import server/db { Page, Tx }
 import server/http { Created }
-import server/owned
 import server/row
 import server/verbs { Verbs }
 import ./access { Lead, Role }
 import ./gate
+import ./views { Paging }
 
 pub fn add_routes(edit router: access.Router) {
   router.query("GET /accounts", list_accounts)
@@ -19,6 +19,17 @@ pub fn add_routes(edit router: access.Router) {
 
   // A token is never stored, so a retry can't be sent the same one. It gets a new one.
   gate.change(edit router, "POST /accounts/:id/token", replace_token, key: :ignored)
+}
+
+pub const terms = gate.Terms {
+  for_leads: [
+    "GET /accounts",
+    "POST /accounts",
+    "PATCH /accounts/:id",
+    "DELETE /accounts/:id",
+    "POST /accounts/:id/token",
+  ],
+  query_names: [("GET /accounts", gate.names_of<Paging>)],
 }
 
 // `added_by` and `token_by` are leads' ids. An account or a token from an older build has none.
@@ -32,7 +43,7 @@ data AccountView is Json, Row {
   token_by: Int?,
 }
 
-fn list_accounts(lead: Lead, edit tx: Tx, paging: owned.Wanted<200>) -> Page<AccountView> {
+fn list_accounts(lead: Lead, edit tx: Tx, paging: Paging) -> Page<AccountView> {
   rows: sql.Rows<AccountView> = """
     select id, name, role, is_closed, added_by, token_by,
       id = {access.admin_id} or token_hash is not null as has_token

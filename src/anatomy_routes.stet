@@ -25,6 +25,16 @@ pub fn add_routes(edit router: access.Router) {
   gate.change(edit router, "PUT /chaining", set_chaining)
 }
 
+pub const terms = gate.Terms {
+  for_leads: [
+    "PUT /bone-types/:name",
+    "DELETE /bone-types/:name",
+    "PUT /proportions/:name/:to",
+    "DELETE /proportions/:name/:to",
+    "PUT /chaining",
+  ],
+}
+
 // ## Bone types
 
 data BoneTypeView is Json, Row { name: TypeName, is_paired: Bool, count: Count }

@@ -5,7 +5,6 @@ import json { Json }
 import sql { Row }
 import server/db { Page, Tx }
 import server/http { Created }
-import server/owned
 import server/row
 import server/row_ids { Id }
 import server/verbs { Verbs }
@@ -13,7 +12,7 @@ import ./access { Bones, Lead, Member, Writer }
 import ./bones { Bone, BoneType, Layer, TypeName }
 import ./gate
 import ./quarry { Stored }
-import ./views { BoneRecord }
+import ./views { BoneRecord, Paging }
 
 const max_bones = 50_000
 
@@ -23,6 +22,11 @@ pub fn add_routes(edit router: access.Router) {
   router.query("GET /bones/:label", show_bone)
   gate.change(edit router, "PATCH /bones/:label", correct_bone)
   gate.change(edit router, "DELETE /bones/:label", delete_bone)
+}
+
+pub const terms = gate.Terms {
+  for_leads: ["DELETE /bones/:label"],
+  query_names: [("GET /bones", gate.names_of<Filter> + gate.names_of<Paging>)],
 }
 
 // A loose bone has no `skeleton`.
@@ -35,7 +39,7 @@ fn BoneView.of(stored: Stored) -> BoneView {
 data Filter { kind: TypeName? = none, layer: Layer? = none }
 Filter is http.Query { kind as "type" }
 
-fn list_bones(_: Member, edit tx: Tx, filter: Filter, paging: owned.Wanted<200>) -> Page<BoneView> {
+fn list_bones(_: Member, edit tx: Tx, filter: Filter, paging: Paging) -> Page<BoneView> {
   var rows = quarry.all_bones()
   if filter.kind is some(name) {
     rows = rows.where("id = {quarry.named_type(edit tx, name).id}")

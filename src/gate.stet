@@ -1,5 +1,6 @@
 // What's done around every route, so that no handler can leave it out.
 import error
+import format
 import json
 import url
 import server/db { Tx }
@@ -27,68 +28,64 @@ pub inline fn change<W: verbs.Caller<Identity> + MayWrite, A: record of Input, O
   }, key)
 }
 
-// This only chooses between refusals. A route is kept for leads by taking a Lead, and main's
-// `add_routes` claims that the two agree.
-pub table is_for_leads(route: Str) -> Bool {
-  "GET /accounts"                 => true
-  "POST /accounts"                => true
-  "PATCH /accounts/:id"           => true
-  "DELETE /accounts/:id"          => true
-  "POST /accounts/:id/token"      => true
-  "PUT /bone-types/:name"         => true
-  "DELETE /bone-types/:name"      => true
-  "PUT /proportions/:name/:to"    => true
-  "DELETE /proportions/:name/:to" => true
-  "PUT /chaining"                 => true
-  "DELETE /bones/:label"          => true
-  else                            => false
+// What the gate has to know about a module's routes, which the library doesn't tell it. A module
+// gives these beside its `add_routes`, and spells each route as it does there.
+pub data Terms {
+  // This only chooses between refusals. A route is kept for leads by taking a Lead, and main's
+  // `add_routes` claims that the two agree.
+  for_leads: List<Text> = [],
+
+  // The names that a route reads from its query. Any other is refused.
+  query_names: List<(Text, List<Text>)> = [],
 }
 
-// The names that a route's handler reads from the query. The library would ignore any other.
-fn query_names(route: Str) -> List<Text> {
-  match route {
-    "GET /accounts" | "GET /skeletons" => ["after", "limit"]
-    "GET /bones" => ["after", "limit", "type", "layer"]
-    "GET /skeletons/:id/candidates" | "GET /skeletons/:id/exclusions" => ["after", "limit", "type"]
-    else => []
-  }
-}
+// The names that a handler's parameter of this type reads from the query.
+pub const names_of<Q: http.Query>: List<Text> =
+  format.names_of<Q, http.InQuery>().map(name => "{name}")
 
-pub data InOrder {}
+// Every request but a health check passes through this. It refuses unknown names in a query, which
+// the library would ignore, and puts a caller's lost access ahead of a write's other refusals.
+pub data Gate { modules: List<Terms> }
 
-// Every request but a health check comes here.
-pub InOrder is http.Order<Identity> {
+pub Gate is http.Order<Identity> {
   fn answer(
     self,
     edit arrived: http.Arrived<Identity>,
     steps: http.OrderSteps<Identity>,
   ) -> http.Response {
     arrived.require_path()
-    route = arrived.require_route()
-    caller = arrived.caller() else return arrived.run(steps, route)
-    method = if route.method == "HEAD" { "GET" } else { route.method }
-    route_text = "{method} {arrived.pattern(route)}"
-    if unknown_name(arrived.request(), route_text) is some(name) {
-      require_access(caller, route_text)
-      fail error.with_field(error.bad_request("isn't a known name", code: "unknown_name"), name)
-    }
+    found = arrived.require_route()
+    caller = arrived.caller() else return arrived.run(steps, found)
+    method = if found.method == "HEAD" { "GET" } else { found.method }
+    route = "{method} {arrived.pattern(found)}"
 
-    arrived.run(steps, route) catch error.Error(refusal) {
-      // If its caller has lost access meanwhile, a write gets the answer that a new one would.
-      if route.writes and was_refused(refusal) { require_access(caller, route_text) }
-      fail refusal
+    @require_known_names(arrived.request(), caller, route)
+    arrived.run(steps, found) catch error.Error(failure) {
+      if found.writes and was_refused(failure) { @require_access(caller, route) }
+      fail failure
     }
   }
 }
 
-// Fails with the 401 or 403 that a new request would get, since those come before other refusals.
-fn require_access(caller: Identity, route: Str) {
-  if caller.role_now() is not :lead and is_for_leads(route) { fail error.forbidden() }
+fn Gate.require_known_names(self, request: http.Request, caller: Identity, route: Str) {
+  query = request.target().cut('?').1 else return
+  name = url.parse_query(query).first_where(param => not @takes_name(route, param.name))?.name
+    else return
+  @require_access(caller, route)
+  fail error.with_field(error.bad_request("isn't a known name", code: "unknown_name"), name)
 }
 
-fn unknown_name(request: http.Request, route: Str) -> Text? {
-  (taken, query) = (query_names(route), try request.target().cut('?').1)
-  url.parse_query(query).first_where(param => not taken.has(param.name))?.name
+// Fails with the 401 or 403 that a new request would get, since those come before other refusals.
+fn Gate.require_access(self, caller: Identity, route: Str) {
+  if caller.role_now() is not :lead and @is_for_leads(route) { fail error.forbidden() }
+}
+
+pub fn Gate.is_for_leads(self, route: Str) -> Bool {
+  @modules.any(terms => terms.for_leads.has(route))
+}
+
+fn Gate.takes_name(self, route: Str, name: Str) -> Bool {
+  @modules.any(terms => terms.query_names.any(((each, names)) => each == route and names.has(name)))
 }
 
 // The library gives `:not_started`, a 503, to a request that has waited for seconds and can no

@@ -12,7 +12,7 @@ import ./access { Role }
 import ./accounts
 import ./anatomy_routes
 import ./database
-import ./gate
+import ./gate { Gate }
 import ./census_routes
 import ./search_routes
 import ./reasons
@@ -21,9 +21,19 @@ import ./bone_routes
 
 pub const longest_computation = 60s
 
+pub const front_gate = Gate {
+  modules: [
+    accounts.terms,
+    anatomy_routes.terms,
+    bone_routes.terms,
+    skeleton_routes.terms,
+    search_routes.terms,
+  ],
+}
+
 fn add_routes(edit router: access.Router) {
   claim before http.Router.adds(_, route, _) {
-    gate.is_for_leads(route.text) == (route.entry is :staff)
+    front_gate.is_for_leads(route.text) == (route.entry is :staff)
   }
 
   accounts.add_routes(edit router)
@@ -76,7 +86,7 @@ fn main() {
         request => access.sign_in(request, admin_token),
         reasons.respond,
         add_routes,
-        order: gate.InOrder {},
+        order: front_gate,
       )
     }
   })

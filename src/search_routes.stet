@@ -6,6 +6,7 @@ import server/http
 import server/verbs { Verbs }
 import ./access { Member }
 import ./bones { Bone, Label, TypeName }
+import ./gate
 import ./quarry { StoredSkeleton }
 import ./reasons { Reason }
 import ./sieve { Sieve }
@@ -16,6 +17,13 @@ import ./views { BoneRecord }
 pub fn add_routes(edit router: access.Router) {
   router.read("GET /skeletons/:id/candidates", list_candidates)
   router.stream("GET /skeletons/:id/exclusions", list_exclusions)
+}
+
+pub const terms = gate.Terms {
+  query_names: [
+    ("GET /skeletons/:id/candidates", gate.names_of<Search>),
+    ("GET /skeletons/:id/exclusions", gate.names_of<Search>),
+  ],
 }
 
 type PageSize = Int where 1 <= it <= 100

@@ -4,7 +4,6 @@ import json { Json }
 import sql { Row }
 import server/db { Page, Tx }
 import server/http { Created }
-import server/owned
 import server/row
 import server/verbs { Verbs }
 import ./access { Member, Writer }
@@ -13,7 +12,7 @@ import ./lengths { Lengths }
 import ./gate
 import ./quarry
 import ./skeleton { Place, Skeleton }
-import ./views { BoneRecord }
+import ./views { BoneRecord, Paging }
 
 const max_skeletons = 1000
 const max_pieces = 1000
@@ -28,10 +27,12 @@ pub fn add_routes(edit router: access.Router) {
   gate.change(edit router, "POST /skeletons/:id/merge", merge_skeleton)
 }
 
+pub const terms = gate.Terms { query_names: [("GET /skeletons", gate.names_of<Paging>)] }
+
 type Name = Text where 1 <= it.char_count() <= 100
 data Proposal is Json, Row { id: Int, name: Text }
 
-fn list_skeletons(_: Member, paging: owned.Wanted<200>) -> Page<Proposal> {
+fn list_skeletons(_: Member, paging: Paging) -> Page<Proposal> {
   db.page<Proposal>(access.skeletons(), "id", paging.page())
 }
 

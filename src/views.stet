@@ -1,6 +1,10 @@
-// The JSON that several routes share.
+// The parts of requests and replies that several routes share.
 import json { Json }
+import server/owned
 import ./bones { Bone, Label, Layer, Maturity, Millimeters, Side, TypeName }
+
+// A list's `after` and `limit`.
+pub type Paging = owned.Wanted<200>
 
 // A bone, as it's sent in and shown. No field has a default: to guess that a bone is whole, or an
 // adult's, could raise the minimum.

@@ -2,8 +2,7 @@
 import keys { KeyChecks }
 import server/scenarios { anonymous }
 import server/test_db
-import ../gate
-import ../main { fake_keys }
+import ../main { fake_keys, front_gate }
 import ./helpers {
   add_excavator, bone_json, is_bad_field, labels_in, lead, propose, record, with_limbs,
 }
@@ -90,7 +89,7 @@ test "every route either reads a name in its query, or refuses it" {
 
       expect is_bad_field(lead().call(method, "{path}?x", ""), "x")
       expect anonymous().call(method, "{path}?x", "").status() == 401
-      is_for_leads = gate.is_for_leads("{method} {pattern}")
+      is_for_leads = front_gate.is_for_leads("{method} {pattern}")
       expect ann.call(method, "{path}?x", "").status() == if is_for_leads { 403 } else { 400 }
     }
 

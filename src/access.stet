@@ -30,7 +30,7 @@ pub check Lead { staff: Staff<Identity> }
 pub Writer is verbs.Caller<Identity> {
   checks = ["open", "newest token"]
   fn admit(take by: SignedIn<Identity>, _given: (), edit tx: Tx) -> Writer {
-    _ = current_role(by, edit tx)
+    _ = role_in_transaction(by, edit tx)
     Writer { member: by }
   }
 }
@@ -38,7 +38,10 @@ pub Writer is verbs.Caller<Identity> {
 pub Lead is verbs.Caller<Identity> {
   checks = ["open", "newest token", "lead"]
   fn admit(take by: Staff<Identity>, _given: (), edit tx: Tx) -> Lead {
-    if current_role(http.caller_of_staff(by), edit tx) is not :lead { fail error.forbidden() }
+    if role_in_transaction(http.caller_of_staff(by), edit tx) is not :lead {
+      fail error.forbidden()
+    }
+
     Lead { staff: by }
   }
 }
@@ -62,7 +65,7 @@ pub fn lock_account(caller: any MayWrite, edit tx: Tx) {
 }
 
 // Fails with 401 if the account has been closed, or its token replaced.
-fn current_role(caller: SignedIn<Identity>, edit tx: Tx) -> Role {
+fn role_in_transaction(caller: SignedIn<Identity>, edit tx: Tx) -> Role {
   tx.one<Role>("""
     select role from {Accounts.readable(caller.owner())}
     where not is_closed and token_hash is not distinct from {caller.id.token_hash}
@@ -70,8 +73,10 @@ fn current_role(caller: SignedIn<Identity>, edit tx: Tx) -> Role {
     else fail token_ended()
 }
 
-// The same, outside any transaction.
-pub fn Identity.role_now(self) -> Role {
+// Returns the role that a new request with this token would get, or fails with its 401. It's for
+// use outside a transaction. Nothing is read for ADMIN_TOKEN, since account 1 is always an open
+// lead, and that token can't change while the server runs.
+pub fn Identity.sign_in_again(self) -> Role {
   hash = @token_hash else return :lead
   owner_of(hash)?.role else fail token_ended()
 }

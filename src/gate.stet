@@ -77,7 +77,7 @@ fn Gate.require_known_names(self, request: http.Request, caller: Identity, route
 
 // Fails with the 401 or 403 that a new request would get, since those come before other refusals.
 fn Gate.require_access(self, caller: Identity, route: Str) {
-  if caller.role_now() is not :lead and @is_for_leads(route) { fail error.forbidden() }
+  if caller.sign_in_again() is not :lead and @is_for_leads(route) { fail error.forbidden() }
 }
 
 pub fn Gate.is_for_leads(self, route: Str) -> Bool {

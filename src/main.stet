@@ -11,13 +11,13 @@ import server/http
 import ./access { Role }
 import ./accounts
 import ./anatomy_routes
+import ./bone_routes
+import ./census_routes
 import ./database
 import ./gate { Gate }
-import ./census_routes
+import ./refusals
 import ./search_routes
-import ./reasons
 import ./skeleton_routes
-import ./bone_routes
 
 pub const longest_computation = 60s
 
@@ -84,7 +84,7 @@ fn main() {
         port,
         http_config,
         request => access.sign_in(request, admin_token),
-        reasons.respond,
+        refusals.respond,
         add_routes,
         order: front_gate,
       )

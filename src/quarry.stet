@@ -6,7 +6,7 @@ import ./access
 import ./bones { Bone, BoneType, TypeName }
 import ./chains { Chains }
 import ./compatibility { Proportion, Proportions }
-import ./reasons
+import ./refusals
 import ./skeleton { Place, Skeleton }
 
 pub fn find_type(edit tx: Tx, name: Str) -> BoneType? {
@@ -100,7 +100,7 @@ fn assemble(id: Int, rows: [Stored], take known: Proportions) -> Skeleton {
 }
 
 pub fn add_or_refuse(edit built: Skeleton, id: Int, bone: Bone, place: Place) {
-  if not built.add(bone, place) { fail reasons.misfit(built, id, bone, place) }
+  if not built.add(bone, place) { fail refusals.misfit(built, id, bone, place) }
 }
 
 // Call this after correcting a bone of skeleton `id`. It fails with 409, and so undoes the write,
@@ -137,7 +137,7 @@ pub fn recheck_types(edit tx: Tx, type_ids: [Int]) {
 pub fn recheck_chains(edit tx: Tx) {
   unchained = proportions(edit tx)
   if chains.contradiction(unchained.direct) is some(type_ids) {
-    fail reasons.contradiction(type_ids.map(id => copy unchained.names[id]))
+    fail refusals.contradiction(type_ids.map(id => copy unchained.names[id]))
   }
 
   assigned = access.bones().where("skeleton_id is not null")

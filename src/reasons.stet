@@ -1,10 +1,7 @@
 // Puts the objections to a bone into words.
-import error
 import json { Json }
-import server/http
 import ./bones { Bone, Label, TypeName }
 import ./compatibility { Proportions, is_too_long_directly }
-import ./skeleton { Place, Skeleton }
 import ./verdicts { Cause, Objection }
 
 // `bones` are the skeleton's bones that stand in the way. If it takes a chain of proportions to
@@ -155,52 +152,4 @@ fn describe_proportion(proportions: Proportions, a: Named, b: Named) -> Text {
 
 fn length(bone: Bone) -> Text {
   "{bone.length_mm} mm{if bone.is_broken { " or more" } else { "" }}"
-}
-
-// ## Refusals
-
-// A refusal carries its reply's body as an attachment of this name.
-const body_name: Str = "refusal"
-
-data Misfit is Json { error: Text, code: Text, skeleton: Int, bone: Label, reasons: List<Reason> }
-
-// Returns the 409 for a bone that can't be in that place in the skeleton with this id.
-pub fn misfit(built: Skeleton, id: Int, bone: Bone, place: Place) -> error.Error {
-  body = json.encode(Misfit {
-    error: "{bone.label} wouldn't fit skeleton {id}",
-    code: "does_not_fit",
-    skeleton: id,
-    bone: bone.label,
-    reasons: explain(built.proportions, bone, verdicts.objections(built, bone, place)),
-  })
-
-  error.with_attachment(error.conflict("a bone wouldn't fit"), body_name, body.into_bytes())
-}
-
-data Contradiction is Json { error: Text, code: Text, types: List<TypeName> }
-
-// Returns the 409 for a loop of types whose proportions can't all be met.
-pub fn contradiction(types: List<TypeName>) -> error.Error {
-  body = json.encode(Contradiction {
-    error: "no lengths could meet all of the proportions round these types",
-    code: "contradictory_proportions",
-    types,
-  })
-
-  error.with_attachment(
-    error.conflict("the proportions contradict each other"),
-    body_name,
-    body.into_bytes(),
-  )
-}
-
-// The server's replies to failures. They're the usual ones, except for those two refusals.
-pub fn respond(request: http.Request, failure: error.Error) -> http.Response {
-  for (name, body) in failure.attachments() {
-    if name == body_name {
-      return http.json(409, body.utf8() else panic("it's our own JSON"))
-    }
-  }
-
-  http.json_errors(request, failure)
 }

@@ -2,6 +2,7 @@ import ./bones { Side }
 import ./compatibility { Proportion }
 import ./model { Tenths }
 import ./samples { Find, cervical, femur, humerus, rib, whole }
+import ./skeleton { Place, Skeleton }
 import ./wording { Said }
 
 // Returns the message that rules `bone` out beside `other`, if there is one.

@@ -10,6 +10,7 @@ import ./bones { BoneType, Count, TypeName }
 import ./compatibility { Ratio }
 import ./gate
 import ./quarry
+import ./recheck
 
 const max_bone_types = 500
 const max_proportions = 5000
@@ -67,7 +68,7 @@ fn set_bone_type(lead: Lead, edit tx: Tx, name: Str, new: NewBoneType) {
     fail error.conflict("there can be at most {max_bone_types} bone types", code: "full")
   }
 
-  quarry.recheck_types(edit tx, [id])
+  recheck.after_setting_count(edit tx, id)
 }
 
 fn delete_bone_type(lead: Lead, edit tx: Tx, name: Str) {
@@ -130,11 +131,7 @@ fn set_proportion(lead: Lead, edit tx: Tx, name: Str, to: Str, new: NewProportio
     fail error.conflict("there can be at most {max_proportions} proportions", code: "full")
   }
 
-  if quarry.is_chaining(edit tx) {
-    quarry.recheck_chains(edit tx)
-  } else {
-    quarry.recheck_types(edit tx, [kind.id, other.id])
-  }
+  recheck.after_setting_proportion(edit tx, kind.id, other.id)
 }
 
 fn delete_proportion(lead: Lead, edit tx: Tx, name: Str, to: Str) {
@@ -157,5 +154,5 @@ fn show_chaining(_: Member, edit tx: Tx) -> Chaining {
 fn set_chaining(lead: Lead, edit tx: Tx, wanted: Chaining) {
   if quarry.is_chaining(edit tx) == wanted.is_on { return }
   tx.execute("update {access.chaining_for_lead(lead)} set is_on = {wanted.is_on} where id = 1")
-  if wanted.is_on { quarry.recheck_chains(edit tx) }
+  if wanted.is_on { recheck.after_turning_chaining_on(edit tx) }
 }

@@ -12,6 +12,7 @@ import ./access { Bones, Lead, Member, Writer }
 import ./bones { Bone, BoneType, Layer, TypeName }
 import ./gate
 import ./quarry { Stored }
+import ./recheck
 import ./views { BoneRecord, Paging }
 
 const max_bones = 50_000
@@ -88,7 +89,7 @@ fn correct_bone(_: Writer, edit tx: Tx, label: Str, patch: http.Patch<BoneRecord
     where label = {label}
     """)
 
-  if stored.skeleton_id is some(id) { quarry.recheck_bone(edit tx, id, label) }
+  if stored.skeleton_id is some(id) { recheck.after_correction(edit tx, id, label) }
 }
 
 fn delete_bone(_: Lead, edit tx: Tx, label: Str) {

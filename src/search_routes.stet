@@ -5,9 +5,10 @@ import server/db { Page }
 import server/http
 import server/verbs { Verbs }
 import ./access { Member }
+import ./assembly { StoredSkeleton }
 import ./bones { Bone, Label, TypeName }
 import ./gate
-import ./quarry { StoredSkeleton }
+import ./quarry
 import ./reasons { Reason }
 import ./sieve { Sieve }
 import ./skeleton { Skeleton }
@@ -110,7 +111,7 @@ fn load(id: Int, search: Search) -> (StoredSkeleton, List<Bone>) {
     }
 
     if search.after is some(label) { rows = rows.where("label > {label}") }
-    (quarry.read_skeleton(edit tx, id), tx.all<Bone>("select * from {rows} order by label"))
+    (assembly.read_skeleton(edit tx, id), tx.all<Bone>("select * from {rows} order by label"))
   })
 }
 

@@ -7,10 +7,12 @@ import server/http { Created }
 import server/row
 import server/verbs { Verbs }
 import ./access { Member, Writer }
+import ./assembly
 import ./bones { BoneType, Label, Side, TypeName, max_length_mm }
-import ./lengths { Lengths }
 import ./gate
+import ./lengths { Lengths }
 import ./quarry
+import ./recheck
 import ./skeleton { Place, Skeleton }
 import ./views { BoneRecord, Paging }
 
@@ -73,7 +75,7 @@ data SkeletonView is Json { id: Int, name: Text, elements: List<ElementView>, ga
 fn show_skeleton(_: Member, request: http.Request, id: Int) -> SkeletonView {
   (proposal, stored, kinds) = db.snapshot(tx => {
     found = error.found(tx.find<Proposal>(access.skeletons(), id))
-    (found, quarry.read_skeleton(edit tx, id), quarry.all_types(edit tx))
+    (found, assembly.read_skeleton(edit tx, id), quarry.all_types(edit tx))
   })
 
   request.compute(() => {
@@ -126,11 +128,11 @@ fn assign_bone(_: Writer, edit tx: Tx, id: Int, wanted: Assignment) {
     fail error.conflict("that bone is already in skeleton {holder}", code: "not_loose")
   }
 
-  var built = quarry.read_skeleton(edit tx, id).build_for([bone.kind.id])
+  var built = assembly.read_skeleton(edit tx, id).build_for([bone.kind.id])
   require_within_quota(built.elements.sum(each => each.pieces.size) + 1)
 
   place = place_beside(built, wanted.joins)
-  quarry.add_or_refuse(edit built, id, bone, place)
+  assembly.add_or_refuse(edit built, id, bone, place)
 
   element = row.required(tx.one<Int>("""
     select coalesce(max(element) filter (where label = {wanted.joins}), max(element) + 1, 1)
@@ -178,7 +180,5 @@ fn merge_skeleton(_: Writer, edit tx: Tx, id: Int, wanted: Merge) {
     where skeleton_id = {from.id}
     """)
   tx.must_change("delete from {access.skeletons()} where id = {from.id}")
-
-  // This fails with 409, and so undoes the merge, at the first moved bone that doesn't fit.
-  _ = quarry.read_skeleton(edit tx, id).build_for(moved.map(each => each.bone.kind.id))
+  recheck.after_merge(edit tx, id, moved)
 }

@@ -10,10 +10,8 @@ import ./bones { BoneType, Count, TypeName }
 import ./compatibility { Ratio }
 import ./gate
 import ./quarry
+import ./quotas
 import ./recheck
-
-const max_bone_types = 500
-const max_proportions = 5000
 
 pub fn add_routes(edit router: access.Router) {
   router.read("GET /bone-types", list_bone_types)
@@ -64,10 +62,7 @@ fn set_bone_type(lead: Lead, edit tx: Tx, name: Str, new: NewBoneType) {
     returning id
     """))
 
-  if row.required(tx.one<Int>("select count(*) from {access.bone_types()}")) > max_bone_types {
-    fail error.conflict("there can be at most {max_bone_types} bone types", code: "full")
-  }
-
+  quotas.check_bone_types(edit tx)
   recheck.after_setting_count(edit tx, id)
 }
 
@@ -127,10 +122,7 @@ fn set_proportion(lead: Lead, edit tx: Tx, name: Str, to: Str, new: NewProportio
     on conflict (type_id, other_id) do update set min = excluded.min, max = excluded.max
     """)
 
-  if row.required(tx.one<Int>("select count(*) from {access.proportions()}")) > max_proportions {
-    fail error.conflict("there can be at most {max_proportions} proportions", code: "full")
-  }
-
+  quotas.check_proportions(edit tx)
   recheck.after_setting_proportion(edit tx, kind.id, other.id)
 }
 

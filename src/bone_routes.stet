@@ -5,17 +5,15 @@ import json { Json }
 import sql { Row }
 import server/db { Page, Tx }
 import server/http { Created }
-import server/row
 import server/row_ids { Id }
 import server/verbs { Verbs }
 import ./access { Bones, Lead, Member, Writer }
 import ./bones { Bone, BoneType, Layer, TypeName }
 import ./gate
 import ./quarry { Stored }
+import ./quotas
 import ./recheck
 import ./views { BoneRecord, Paging }
-
-const max_bones = 50_000
 
 pub fn add_routes(edit router: access.Router) {
   router.query("GET /bones", list_bones)
@@ -67,10 +65,7 @@ fn record_bone(_: Writer, edit tx: Tx, new: BoneRecord) -> Created<Recorded> {
     """)
     else fail error.conflict("another bone has that label", code: "label_taken")
 
-  if row.required(tx.one<Int>("select count(*) from {access.bones()}")) > max_bones {
-    fail error.conflict("there can be at most {max_bones} bones", code: "full")
-  }
-
+  quotas.check_bones(edit tx)
   Created(recorded)
 }
 

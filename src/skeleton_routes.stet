@@ -12,12 +12,10 @@ import ./bones { BoneType, Label, Side, TypeName, max_length_mm }
 import ./gate
 import ./lengths { Lengths }
 import ./quarry
+import ./quotas
 import ./recheck
 import ./skeleton { Place, Skeleton }
 import ./views { BoneRecord, Paging }
-
-const max_skeletons = 1000
-const max_pieces = 1000
 
 pub fn add_routes(edit router: access.Router) {
   router.read("GET /skeletons", list_skeletons)
@@ -48,10 +46,7 @@ fn propose_skeleton(_: Writer, edit tx: Tx, new: NewSkeleton) -> Created<Added> 
     """)
     else fail error.conflict("another skeleton has that name", code: "name_taken")
 
-  if row.required(tx.one<Int>("select count(*) from {access.skeletons()}")) > max_skeletons {
-    fail error.conflict("there can be at most {max_skeletons} skeletons", code: "full")
-  }
-
+  quotas.check_skeletons(edit tx)
   Created(added)
 }
 
@@ -129,7 +124,7 @@ fn assign_bone(_: Writer, edit tx: Tx, id: Int, wanted: Assignment) {
   }
 
   var built = assembly.read_skeleton(edit tx, id).build_for([bone.kind.id])
-  require_within_quota(built.elements.sum(each => each.pieces.size) + 1)
+  quotas.check_pieces(built.elements.sum(each => each.pieces.size) + 1)
 
   place = place_beside(built, wanted.joins)
   assembly.add_or_refuse(edit built, id, bone, place)
@@ -141,12 +136,6 @@ fn assign_bone(_: Writer, edit tx: Tx, id: Int, wanted: Assignment) {
   tx.must_change(
     "update {access.bones()} set skeleton_id = {id}, element = {element} where label = {bone.label}"
   )
-}
-
-fn require_within_quota(pieces: Int) {
-  if pieces > max_pieces {
-    fail error.conflict("a skeleton can have at most {max_pieces} pieces", code: "full")
-  }
 }
 
 fn place_beside(built: Skeleton, joins: Label?) -> Place {
@@ -170,7 +159,7 @@ fn merge_skeleton(_: Writer, edit tx: Tx, id: Int, wanted: Merge) {
   from = error.check_field("from", tx.find<Proposal>(others, wanted.from), "isn't another skeleton")
 
   (own, moved) = (quarry.held_by(edit tx, id), quarry.held_by(edit tx, from.id))
-  require_within_quota(own.size + moved.size)
+  quotas.check_pieces(own.size + moved.size)
 
   // Each skeleton numbers its elements from 1, and pieces that came to share a number would be
   // joined. So the moved ones are numbered after this skeleton's last.

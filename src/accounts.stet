@@ -9,7 +9,7 @@ import server/row
 import server/verbs { Verbs }
 import ./access { Lead, Role }
 import ./gate
-import ./views { Paging }
+import ./views { Added, Name, Paging }
 
 pub fn add_routes(edit router: access.Router) {
   router.query("GET /accounts", list_accounts)
@@ -52,10 +52,7 @@ fn list_accounts(lead: Lead, edit tx: Tx, paging: Paging) -> Page<AccountView> {
   tx.page<AccountView>(rows, "id", paging.page())
 }
 
-type Name = Text where 1 <= it.char_count() <= 100
-
 data NewAccount is Json { name: Name, role: Role }
-data Added is Json, Row { id: Int }
 
 fn add_account(lead: Lead, edit tx: Tx, new: NewAccount) -> Created<Added> {
   Created(row.required(tx.execute_one<Added>("""

@@ -46,11 +46,7 @@ fn list_bone_types(_: Member) -> BoneTypeList {
 data NewBoneType is Json { is_paired: Bool, count: Count }
 
 fn set_bone_type(lead: Lead, edit tx: Tx, name: Str, new: NewBoneType) {
-  valid_name = error.check_field(
-    "name",
-    TypeName.of(name),
-    "must be 1 to 60 lower-case letters, digits or hyphens",
-  )
+  valid_name = checked_name(name)
   if quarry.find_type(edit tx, name) is some(before) and before.is_paired != new.is_paired {
     require_no_bones(edit tx, before)  // Their sides would no longer make sense.
   }
@@ -64,6 +60,14 @@ fn set_bone_type(lead: Lead, edit tx: Tx, name: Str, new: NewBoneType) {
 
   quotas.check_bone_types(edit tx)
   recheck.after_setting_count(edit tx, id)
+}
+
+// A handler that took a TypeName from the path would give a bare 404 for a bad one. This gives a
+// 400, and reads the name as JSON to get TypeName's own message.
+fn checked_name(name: Str) -> TypeName {
+  json.decode<TypeName>(json.quote(name)) catch e {
+    fail error.with_field(error.new_with_cause(400, e.reason_as_sentence(), :invalid), "name")
+  }
 }
 
 fn delete_bone_type(lead: Lead, edit tx: Tx, name: Str) {

@@ -1,5 +1,6 @@
 // Reads the quarry's rows as the values that the rules work on.
 import error
+import json { Json }
 import sql { Row }
 import server/db { Tx }
 import ./access
@@ -49,7 +50,15 @@ pub fn proportions(edit tx: Tx) -> Proportions {
   }
 }
 
-// They're in order of element.
+// A skeleton, without its bones.
+pub data Proposal is Json, Row { id: Int, name: Text }
+
+// This is for the id in a request's path, and fails with 404 if no skeleton has it.
+pub fn require_skeleton(edit tx: Tx, id: Int) -> Proposal {
+  error.found(tx.find<Proposal>(access.skeletons(), id))
+}
+
+// Returns a skeleton's bones, in order of element.
 pub fn held_by(edit tx: Tx, id: Int) -> List<Stored> {
   tx.all<Stored>("select * from {all_bones()} where skeleton_id = {id} order by element, label")
 }

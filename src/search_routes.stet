@@ -1,5 +1,4 @@
 // The routes that sort the loose bones into a skeleton's candidates and its exclusions.
-import error
 import json { Json }
 import server/db { Page }
 import server/http
@@ -104,7 +103,7 @@ fn exclusion(built: Skeleton, bone: Bone) -> Exclusion {
 // Returns the skeleton, and the loose bones that are left to search, as they were at one moment.
 fn load(id: Int, search: Search) -> (StoredSkeleton, List<Bone>) {
   db.snapshot(tx => {
-    _ = error.found(tx.one<Int>("select id from {access.skeletons()} where id = {id}"))
+    _ = quarry.require_skeleton(edit tx, id)
     var rows = quarry.all_bones().where("skeleton_id is null")
     if search.kind is some(name) {
       rows = rows.where("id = {quarry.named_type(edit tx, name).id}")

@@ -1,7 +1,6 @@
 // The routes for proposing a skeleton, assigning bones to it, and merging another into it.
 import error
 import json { Json }
-import sql { Row }
 import server/db { Page, Tx }
 import server/http { Created }
 import server/row
@@ -11,11 +10,11 @@ import ./assembly
 import ./bones { BoneType, Label, Side, TypeName, max_length_mm }
 import ./gate
 import ./lengths { Lengths }
-import ./quarry
+import ./quarry { Proposal }
 import ./quotas
 import ./recheck
 import ./skeleton { Place, Skeleton }
-import ./views { BoneRecord, Paging }
+import ./views { Added, BoneRecord, Name, Paging }
 
 pub fn add_routes(edit router: access.Router) {
   router.read("GET /skeletons", list_skeletons)
@@ -29,15 +28,11 @@ pub fn add_routes(edit router: access.Router) {
 
 pub const terms = gate.Terms { query_names: [("GET /skeletons", gate.names_of<Paging>)] }
 
-type Name = Text where 1 <= it.char_count() <= 100
-data Proposal is Json, Row { id: Int, name: Text }
-
 fn list_skeletons(_: Member, paging: Paging) -> Page<Proposal> {
   db.page<Proposal>(access.skeletons(), "id", paging.page())
 }
 
 data NewSkeleton is Json { name: Name }
-data Added is Json, Row { id: Int }
 
 fn propose_skeleton(_: Writer, edit tx: Tx, new: NewSkeleton) -> Created<Added> {
   added = tx.execute_one<Added>("""
@@ -69,7 +64,7 @@ data SkeletonView is Json { id: Int, name: Text, elements: List<ElementView>, ga
 
 fn show_skeleton(_: Member, request: http.Request, id: Int) -> SkeletonView {
   (proposal, stored, kinds) = db.snapshot(tx => {
-    found = error.found(tx.find<Proposal>(access.skeletons(), id))
+    found = quarry.require_skeleton(edit tx, id)
     (found, assembly.read_skeleton(edit tx, id), quarry.all_types(edit tx))
   })
 
@@ -116,7 +111,7 @@ fn delete_skeleton(_: Writer, edit tx: Tx, id: Int) {
 data Assignment is Json { label: Label, joins: Label? = none }
 
 fn assign_bone(_: Writer, edit tx: Tx, id: Int, wanted: Assignment) {
-  _ = error.found(tx.find<Proposal>(access.skeletons(), id))
+  _ = quarry.require_skeleton(edit tx, id)
   stored = error.check_field("label", quarry.find_bone(edit tx, wanted.label), "isn't recorded")
   bone = stored.bone
   if stored.skeleton_id is some(holder) {
@@ -154,7 +149,7 @@ fn release_bone(_: Writer, edit tx: Tx, id: Int, label: Str) {
 data Merge is Json { from: Int }
 
 fn merge_skeleton(_: Writer, edit tx: Tx, id: Int, wanted: Merge) {
-  _ = error.found(tx.find<Proposal>(access.skeletons(), id))
+  _ = quarry.require_skeleton(edit tx, id)
   others = access.skeletons().where("id <> {id}")
   from = error.check_field("from", tx.find<Proposal>(others, wanted.from), "isn't another skeleton")
 

@@ -36,11 +36,8 @@ Search is http.Query { kind as "type" }
 data Candidate is Json { bone: BoneRecord, has_empty_place: Bool, could_join: List<Label> }
 
 fn list_candidates(_: Member, request: http.Request, id: Int, search: Search) -> Page<Candidate> {
-  (stored, loose) = load(id, search)
-  request.compute(() => {
-    sieve = Sieve(stored.build(), loose)
-    page = first_page(loose, search.limit, bone => sieve.is_candidate(bone))
-    Page { items: page.items.map(bone => candidate(sieve.skeleton, bone)), next: page.next }
+  sift(request, id, search, :candidates, (built, page) => {
+    Page { items: page.items.map(bone => candidate(built, bone)), next: page.next }
   })
 }
 
@@ -71,7 +68,7 @@ fn list_exclusions(
   id: Int,
   search: Search,
 ) {
-  (built, page) = find_excluded(request, id, search)
+  (built, page) = sift(request, id, search, :exclusions, (held, found) => (copy held, copy found))
   out.send_with(http.json(200, ""), to => {
     to.add(`{"items":[`)
     for at, bone in page.items {
@@ -83,14 +80,6 @@ fn list_exclusions(
   })
 }
 
-fn find_excluded(request: http.Request, id: Int, search: Search) -> (Skeleton, Page<Bone>) {
-  (stored, loose) = load(id, search)
-  request.compute(() => {
-    sieve = Sieve(stored.build(), loose)
-    (copy sieve.skeleton, first_page(loose, search.limit, bone => not sieve.is_candidate(bone)))
-  })
-}
-
 fn exclusion(built: Skeleton, bone: Bone) -> Exclusion {
   claim verdicts.is_candidate(built, bone) or not result.reasons.is_empty()
 
@@ -98,6 +87,26 @@ fn exclusion(built: Skeleton, bone: Bone) -> Exclusion {
     bone: BoneRecord.of(bone),
     reasons: reasons.explain(built.proportions, bone, verdicts.exclusions(built, bone)),
   }
+}
+
+type Pile = candidates | exclusions
+
+// Finds a page of the loose bones in one pile, and returns what `finish` makes of it and the
+// skeleton. Other requests go on meanwhile.
+fn sift<R: Copy + Owned>(
+  request: http.Request,
+  id: Int,
+  search: Search,
+  pile: Pile,
+  finish: pure fn(Skeleton, Page<Bone>) -> R,
+) -> R {
+  (stored, loose) = load(id, search)
+  request.compute(() => {
+    sieve = Sieve(stored.build(), loose)
+    page =
+      first_page(loose, search.limit, bone => sieve.is_candidate(bone) == (pile is :candidates))
+    finish(sieve.skeleton, page)
+  })
 }
 
 // Returns the skeleton, and the loose bones that are left to search, as they were at one moment.

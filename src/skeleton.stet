@@ -69,21 +69,33 @@ pub fn Skeleton.has_place(self, bone: Bone, place: Place) -> Bool {
 
   match place {
     :empty => @room(bone.kind, if bone.side is :unknown { none } else { bone.side }) > 0
-    :joining(at) => {
-      element = @elements.get(at) else return false
-      element.could_take(bone, @has_room_on_side(bone))
-    }
+    :joining(at) => at < @elements.size and not @joinable(bone, @elements[at..=at]).is_empty()
   }
 }
 
-pub fn Skeleton.has_room_on_side(self, bone: Bone) -> Bool {
-  bone.side is :unknown or @room_on_side(bone.kind, bone.side) > 0
-}
+// Returns the indexes in `among`, some or all of its elements, that the bone could join.
+pub fn Skeleton.joinable(self, bone: Bone, among: [Element]) -> List<Size> {
+  claim every at: Size {
+    result.has(at)
+      == (at < among.size
+        and (every piece in among[at].pieces { could_be_one_bone(bone, piece) })
+        and (bone.side is :unknown
+          or among[at].side is not :unknown
+          or left_on_side(@elements, bone.kind, bone.side) > 0))
+  }
 
-// The new piece may be the first to show which side the bone is from, which then needs room.
-pub fn Element.could_take(self, bone: Bone, has_room_on_side: Bool) -> Bool {
-  (has_room_on_side or @side is not :unknown)
-    and @pieces.all(piece => could_be_one_bone(bone, piece))
+  // The new piece may be the first to show which side a bone is from, which then needs room. That
+  // goes through the whole skeleton, so it's counted once and not for each element.
+  has_room = bone.side is :unknown or @room_on_side(bone.kind, bone.side) > 0
+  var found = List<Size>()
+  for at, element in among {
+    if (has_room or element.side is not :unknown)
+        and element.pieces.all(piece => could_be_one_bone(bone, piece)) {
+      found.push(at)
+    }
+  }
+
+  found
 }
 
 pub fn Skeleton.is_compatible_with(self, bone: Bone) -> Bool {

@@ -8,6 +8,8 @@ pub type Cause = clash(Clash) | no_room | not_one_bone
 // `others` are the skeleton's bones that stand in the way.
 pub data Objection { cause: Cause, others: List<Bone> }
 
+// The plain meaning of a candidate, for claims and tests. The routes call the faster
+// `Sieve.is_candidate`, which is proved to agree with this, so keep the two apart.
 pub fn is_candidate(skeleton: Skeleton, bone: Bone) -> Bool {
   claim result
     == (skeleton.is_compatible_with(bone) and any place: Place { skeleton.has_place(bone, place) })
@@ -21,13 +23,7 @@ pub fn places(skeleton: Skeleton, bone: Bone) -> List<Place> {
 
   var found = List<Place>()
   if skeleton.has_place(bone, :empty) { found.push(:empty) }
-
-  // This goes through the whole skeleton, so it's asked once and not for each element.
-  has_room_on_side = skeleton.has_room_on_side(bone)
-  for at, element in skeleton.elements {
-    if element.could_take(bone, has_room_on_side) { found.push(:joining(at)) }
-  }
-
+  for at in skeleton.joinable(bone, skeleton.elements) { found.push(:joining(at)) }
   found
 }
 
@@ -42,6 +38,8 @@ pub fn exclusions(skeleton: Skeleton, bone: Bone) -> List<Objection> {
   claim (any objection in result { objection.cause is :no_room })
     == every place: Place { not skeleton.has_place(bone, place) }
 
+  // Its clashes are the same wherever it goes, and a place with room adds no objection, so the
+  // first will do for all. If there's none, asking for an empty place gives `no_room`.
   objections(skeleton, bone, places(skeleton, bone).first() else :empty)
 }
 

@@ -10,7 +10,7 @@ import urllib.request
 from concurrent.futures import ThreadPoolExecutor
 
 sys.path.insert(0, os.path.join(os.path.dirname(__file__), "..", "test"))
-from full_quarry import TOKEN, at_once, call, expect, label, running_server, sql
+from harness import TOKEN, at_once, call, empty_quarry, expect, label, running_server, sql
 
 # Each gives (min, max) for the types a > b, and the order in which to take 5,000 such pairs.
 SHAPES = {
@@ -56,11 +56,15 @@ def fill_skeletons(pieces, assigned):
 
 
 def fill_proportions(limits, order):
-    slowly(204, "PUT", "/chaining", {"is_on": False})
-    sql(f"""truncate bone; delete from skeleton; delete from proportion; delete from bone_type;
-            insert into bone_type select n, lpad(n::text, 60, '0'), true, 200 from generate_series(1, 500) n;
+    empty_quarry()
+    sql(f"""insert into bone_type select n, lpad(n::text, 60, '0'), true, 200 from generate_series(1, 500) n;
             insert into proportion select a, b, {limits}
               from generate_series(1, 500) a, generate_series(1, 500) b where a > b order by {order} limit 5000""")
+
+
+def start_with_slow_chains(is_on):
+    fill_proportions(*SHAPES["long products, and then thousands of ties"])
+    slowly(204, "PUT", "/chaining", {"is_on": is_on})
 
 
 def run(limits, order):
@@ -100,7 +104,7 @@ def any_proportion():
 
 # Each of an excavator's writes conflicts with the lead's, which takes seconds.
 def turn_on_while_digging():
-    slowly(204, "PUT", "/chaining", {"is_on": False})
+    start_with_slow_chains(is_on=False)
     fill_skeletons(1000, 50000)
     with ThreadPoolExecutor(1) as pool:
         turning_on = pool.submit(call, "PUT", "/chaining", {"is_on": True})
@@ -112,6 +116,7 @@ def turn_on_while_digging():
 
 # So do an excavator's writes to a skeleton that another is being merged into.
 def merge_while_digging():
+    start_with_slow_chains(is_on=True)
     fill_skeletons(500, 50000)
     with ThreadPoolExecutor(1) as pool:
         merging = pool.submit(expect, 204, "POST", "/skeletons/1/merge", {"from": 2}, within=300)
@@ -124,8 +129,7 @@ def merge_while_digging():
 
 # Each write takes seconds here, and its caller loses their access one second into it.
 def lose_access_while_writing():
-    fill_proportions(*SHAPES["long products, and then thousands of ties"])
-    slowly(204, "PUT", "/chaining", {"is_on": True})
+    start_with_slow_chains(is_on=True)
     merge = ("POST", "/skeletons/1/merge", {"from": 2})
     setting = ("PUT", f"/proportions/{any_proportion()}", {"min": 0.5, "max": 2})
     for role, write, (method, suffix, body), refusal in [

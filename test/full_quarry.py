@@ -1,150 +1,61 @@
 #!/usr/bin/env python3
-"""Runs the built server with every quota full, and with many excavators at once."""
-import contextlib
-import json
-import os
-import subprocess
-import time
-import urllib.error
-import urllib.request
-from concurrent.futures import ThreadPoolExecutor
-
-TOKEN = "the-admin-token-for-this-script"
-MAX_WRITE_SECONDS = 6  # Other writes may have to wait for one.
+"""Runs the built server with its quotas full, and times it. Each step loads its own quarry."""
+from harness import at_once, bone, empty_quarry, expect, label, running_server, sql
 
 
-def call(method, path, body=None, token=TOKEN):
-    request = urllib.request.Request(
-        os.environ["URL"] + path,
-        method=method,
-        data=None if body is None else json.dumps(body).encode(),
-        headers={"Authorization": f"Bearer {token}", "Content-Type": "application/json"},
-    )
-    try:
-        reply = urllib.request.urlopen(request, timeout=300)
-    except urllib.error.HTTPError as refusal:
-        reply = refusal
-    return reply.status, json.loads(reply.read() or "null")
+# The types are t1, t2 and so on, and the first 99 all have proportions to each other.
+def fill_all_but_bones(types=500):
+    empty_quarry()
+    sql(f"""insert into bone_type (name, is_paired, count) select 't' || n, true, 200 from generate_series(1, {types}) n;
+            insert into proportion select a, b, 0.5, 2
+              from generate_series(1, 100) a, generate_series(1, 100) b where a <= b order by b, a limit 5000;
+            insert into skeleton (name) select n::text from generate_series(1, 1000) n""")
 
 
-def expect(status, method, path, body=None, within=None):
-    start = time.monotonic()
-    got, reply = call(method, path, body)
-    seconds = time.monotonic() - start
-    print(f"{seconds:6.2f} s  {got} {method} {path}", flush=True)
-    assert got == status, reply
-    if within or method != "GET":
-        assert seconds < (within or MAX_WRITE_SECONDS), f"{method} {path} was too slow"
-    return reply
+# They're whole, and of five types. Skeleton 1 holds right ones, and the rest are left and loose.
+def add_bones(count, held):
+    sql(f"""insert into bone select lpad(n::text, 40, '0'), n % 5 + 1,
+              case when n <= {held} then 'right' else 'left' end, 1000, false, 'adult', 0,
+              case when n <= {held} then 1 end, case when n <= {held} then n end from generate_series(1, {count}) n""")
 
 
-def at_once(calls):
-    with ThreadPoolExecutor(16) as pool:
-        return sorted(pool.map(lambda each: call(*each)[0], calls))
+def expect_full(method, path, body, message):
+    refusal = expect(409, method, path, body)
+    assert (refusal["code"], refusal["error"]) == ("full", message), refusal
 
 
-# Filling the quarry through the routes would take minutes. The database's rules would add seconds
-# to each load, so they're only on for the requests.
-def sql(statements):
-    script = f"""alter table bone disable trigger user; {statements};
-                 alter table bone enable trigger user; analyze bone, bone_type, proportion, skeleton"""
-    subprocess.run(["psql", "-Xq", os.environ["DATABASE_URL"], "-c", script], check=True)
-
-
-def label(number):
-    return f"{number:040}"
-
-
-def bone(number):
-    return {"label": label(number), "type": "t1", "side": "left", "length_mm": 1000,
-            "is_broken": False, "maturity": "adult", "layer": 0}
-
-
-def many_excavators():
-    expect(204, "PUT", "/bone-types/t1", {"is_paired": True, "count": 5})
-    statuses = at_once([("POST", "/bones", bone(n)) for n in range(200)])
-    assert statuses == [201] * 200, statuses
-
-    expect(201, "POST", "/skeletons", {"name": "first"})
-    statuses = at_once([("POST", "/skeletons/1/bones", {"label": label(n)}) for n in range(64)])
-    assert statuses == [204] * 5 + [409] * 59, statuses
-    assert expect(200, "GET", "/minimum")["animals"] == 40
-
-
-def merge_while_assigning():
-    for _ in range(20):
-        into, other = (call("POST", "/skeletons", {"name": name})[1]["id"] for name in ["into", "other"])
-        targets = [into, other, other, into, other]
-        calls = [("POST", f"/skeletons/{target}/bones", {"label": label(100 + n)}) for n, target in enumerate(targets)]
-        calls.insert(2, ("POST", f"/skeletons/{into}/merge", {"from": other}))
-        statuses = at_once(calls)
-
-        # An assignment may come too late for the other skeleton. Every one that was accepted stands.
-        held = len(call("GET", f"/skeletons/{into}")[1]["elements"])
-        assert held >= 2 and statuses == [204] * (1 + held) + [404] * (5 - held), statuses
-        assert call("DELETE", f"/skeletons/{into}")[0] == 204
-    sql("alter sequence skeleton_id_seq restart 2")
-
-
-def many_accounts():
-    # Accounts have no quota.
-    sql("""insert into account (name, role, token_hash)
-             select repeat('\U0001F995', 100), 'lead', sha256(n::text::bytea) from generate_series(2, 100000) n;
-           analyze account""")
-    first = expect(200, "GET", "/accounts")
-    second = expect(200, "GET", f"/accounts?after={first['next']}")
-    assert [each["id"] for each in first["items"] + second["items"]] == list(range(1, 401))
-    expect(204, "PATCH", "/accounts/100000", {"role": "excavator"})
-    expect(204, "DELETE", "/accounts/100000")
-
-    # Each is closed while tokens are being issued for it.
-    for account in range(2, 22):
-        issue = ("POST", f"/accounts/{account}/token")
-        with ThreadPoolExecutor(3) as pool:
-            before, closing, after = pool.map(
-                lambda each: call(*each), [issue, ("DELETE", f"/accounts/{account}"), issue])
-        assert closing[0] == 204, closing
-        for status, reply in [before, after]:
-            if status == 201:
-                assert call("GET", "/bones", token=reply["token"])[0] == 401
-            else:
-                assert (status, reply["code"]) == (409, "account_closed"), reply
-
-
-def full_quarry():
-    # Skeleton 1 has 999 whole bones of five types, and they all have proportions to each other.
-    sql("""
-        delete from bone;
-        update bone_type set count = 200;
-        insert into bone_type select n, 't' || n, true, 200 from generate_series(2, 500) n;
-        select setval('bone_type_id_seq', 500);
-        insert into proportion select a, b, 0.5, 2
-          from generate_series(1, 500) a, generate_series(1, 500) b where a <= b order by b, a limit 5000;
-        insert into skeleton (name) select n::text from generate_series(2, 1000) n;
-        insert into bone select lpad(n::text, 40, '0'), n % 5 + 1, 'right', 1000, false, 'adult', 0,
-          case when n < 1000 then 1 end, case when n < 1000 then n end from generate_series(1, 49900) n;
-        update bone set side = 'left' where skeleton_id is null
-        """)
+def quotas_of_the_quarry():
+    fill_all_but_bones()
+    add_bones(49900, held=999)
     statuses = at_once([("POST", "/bones", bone(n)) for n in range(49901, 50021)])
     assert statuses == [201] * 100 + [409] * 20, statuses
-    assert expect(409, "POST", "/bones", bone(60000))["code"] == "full"
-    assert expect(409, "POST", "/skeletons", {"name": "more"})["code"] == "full"
-    assert expect(409, "PUT", "/bone-types/more", {"is_paired": True, "count": 1})["code"] == "full"
-    assert expect(409, "PUT", "/proportions/t499/t500", {"min": 1, "max": 2})["code"] == "full"
+    expect_full("POST", "/bones", bone(60000), "there can be at most 50000 bones")
+    expect_full("POST", "/skeletons", {"name": "more"}, "there can be at most 1000 skeletons")
+    expect_full("PUT", "/bone-types/more", {"is_paired": True, "count": 1}, "there can be at most 500 bone types")
+    expect_full("PUT", "/proportions/t499/t500", {"min": 1, "max": 2}, "there can be at most 5000 proportions")
+
+
+def quota_of_a_skeleton():
+    fill_all_but_bones()
+    add_bones(50000, held=999)
+    message = "a skeleton can have at most 1000 pieces"
     expect(204, "POST", "/skeletons/1/bones", {"label": label(1000)})
-    assert expect(409, "POST", "/skeletons/1/bones", {"label": label(1001)})["code"] == "full"
+    expect_full("POST", "/skeletons/1/bones", {"label": label(1001)}, message)
 
     # A merge may fill a skeleton, and no more.
     expect(204, "POST", "/skeletons/2/bones", {"label": label(1001)})
-    assert expect(409, "POST", "/skeletons/2/merge", {"from": 1})["code"] == "full"
+    expect_full("POST", "/skeletons/2/merge", {"from": 1}, message)
     expect(204, "DELETE", f"/skeletons/1/bones/{label(1000)}")
     expect(204, "POST", "/skeletons/1/merge", {"from": 2})
-    sql("insert into skeleton values (2, '2')")
 
+
+def lists_and_searches():
+    fill_all_but_bones()
+    add_bones(50000, held=1000)
     assert len(expect(200, "GET", "/proportions")["items"]) == 5000
     assert len(expect(200, "GET", "/bones?type=t2")["items"]) == 200
     assert len(expect(200, "GET", "/skeletons/1")["elements"]) == 1000
-    assert expect(200, "GET", "/minimum")["animals"] == 50  # Nearly 10,000 of each type are left ones.
+    assert expect(200, "GET", "/minimum")["animals"] == 49  # Each type has 9,800 left ones.
 
     # Every loose bone is a candidate, so the search for exclusions goes through them all.
     assert len(expect(200, "GET", "/skeletons/1/candidates")["items"]) == 100
@@ -158,43 +69,48 @@ def full_quarry():
     excluded = expect(200, "GET", "/skeletons/1/exclusions")["items"]
     assert [sum(len(reason["bones"]) for reason in each["reasons"]) for each in excluded] == [3000] * 100
 
-    # Fifty full skeletons all have to be checked again.
-    sql("""delete from bone;
-           insert into bone select lpad(n::text, 40, '0'), n % 5 + 1, 'left', 1000, false, 'adult', 0,
+
+# Fifty full skeletons all have to be checked again.
+def recheck_full_skeletons():
+    fill_all_but_bones()
+    sql("""insert into bone select lpad(n::text, 40, '0'), n % 5 + 1, 'left', 1000, false, 'adult', 0,
              (n - 1) / 1000 + 1, n from generate_series(1, 50000) n""")
     expect(204, "PUT", "/proportions/t1/t2", {"min": 0.9, "max": 1.1})
     expect(204, "PUT", "/bone-types/t1", {"is_paired": True, "count": 200})
     expect(204, "PATCH", f"/bones/{label(7)}", {"length_mm": 1001})
     expect(204, "DELETE", "/skeletons/1")
 
-    # The database checks all 999 skeletons for a proportion, and for a type.
-    sql("""delete from bone;
-           insert into bone select lpad(n::text, 40, '0'), n % 50 + 1, 'left', 1000, false, 'adult', 0,
-             n % 999 + 2, n from generate_series(1, 50000) n""")
+
+# The database checks all 1,000 skeletons for a proportion, and for a type.
+def recheck_many_skeletons():
+    fill_all_but_bones()
+    sql("""insert into bone select lpad(n::text, 40, '0'), n % 50 + 1, 'left', 1000, false, 'adult', 0,
+             n / 50 + 1, n from generate_series(0, 49999) n""")
     expect(204, "PUT", "/proportions/t1/t2", {"min": 0.8, "max": 1.2})
     assert expect(409, "DELETE", "/bone-types/t90")["code"] == "has_proportions"
     sql("delete from proportion where 90 in (type_id, other_id)")
     expect(204, "DELETE", "/bone-types/t90")
 
-    # Fragments of every side and maturity, in every layer.
-    sql("""update bone set skeleton_id = null, element = null, is_broken = true,
-           side = (array['left', 'right', 'unknown'])[label::int % 3 + 1],
-           maturity = (array['juvenile', 'subadult', 'adult', 'unknown'])[label::int % 4 + 1],
-           layer = label::int / 12 % 1000, type_id = label::int / 12000 + 1""")
+
+# They're of every side and maturity, in every layer.
+def minimum_of_fragments():
+    fill_all_but_bones()
+    sql("""insert into bone select lpad(n::text, 40, '0'), n / 12000 + 1,
+             (array['left', 'right', 'unknown'])[n % 3 + 1], 1000, true,
+             (array['juvenile', 'subadult', 'adult', 'unknown'])[n % 4 + 1], n / 12 % 1000
+             from generate_series(1, 50000) n""")
     assert expect(200, "GET", "/minimum")["animals"] == 3000
 
 
 def quick_writes(pieces, types):
     print(f"Skeletons of {pieces} pieces, of {types} types")
+    fill_all_but_bones(types=499)  # This leaves room for a spare.
 
     # Where an animal couldn't have that many bones, they're joined fragments.
     is_joined = pieces > 199 * types
-    sql(f"""truncate bone;
-            update bone_type set count = 200;
-            insert into skeleton values (2, '2'), (3, '3') on conflict do nothing;
-            insert into bone select lpad(n::text, 40, '0'), n % {types} + 1, 'left', 1000, {is_joined},
+    sql(f"""insert into bone select lpad(n::text, 40, '0'), n % {types} + 1, 'left', 1000, {is_joined},
               'adult', 0, n / {pieces} + 2, {f"n % {types}" if is_joined else "n"}
-              from generate_series(0, 48999) n where n % {types} + 1 in (select id from bone_type)""")
+              from generate_series(0, 48999) n""")
     expect(204, "PUT", "/bone-types/t1", {"is_paired": True, "count": 199})
     expect(204, "PUT", "/proportions/t2/t1", {"min": 0.7, "max": 1.3})
     expect(204, "PUT", "/proportions/t1/t2", {"min": 0.7, "max": 1.3})
@@ -221,9 +137,8 @@ def chained_dig(to_neighbor):
         return expect(*request, within=1)
 
     # The femur is t1, and skeleton 1 has the hundred types after it.
-    quickly(204, "PUT", "/chaining", {"is_on": False})
-    sql(f"""truncate bone; delete from skeleton; delete from proportion; delete from bone_type;
-            insert into bone_type select n, 't' || n, true, 1 from generate_series(1, 200) n;
+    empty_quarry()
+    sql(f"""insert into bone_type select n, 't' || n, true, 1 from generate_series(1, 200) n;
             insert into proportion select n, 1, 0.503, 1.997 from generate_series(2, 200) n;
             insert into proportion select n, n - 1, {to_neighbor} from generate_series(3, 200) n;
             insert into skeleton select n, n from generate_series(1, 50) n;
@@ -250,35 +165,17 @@ def chained_dig(to_neighbor):
     # Skeleton 2 has the other hundred types, and skeleton 3 the same as skeleton 1.
     quickly(204, "POST", "/skeletons/1/merge", {"from": 2})
     assert quickly(409, "POST", "/skeletons/1/merge", {"from": 3})["code"] == "does_not_fit"
+    quickly(204, "PUT", "/chaining", {"is_on": False})
 
 
-def wait_until_up():
-    for _ in range(300):
-        try:
-            return urllib.request.urlopen(os.environ["URL"] + "/healthz", timeout=5).close()
-        except OSError:
-            time.sleep(0.1)
-    raise SystemExit("the server didn't start")
-
-
-@contextlib.contextmanager
-def running_server():
-    server = subprocess.Popen([os.environ["PROGRAM"]], env={**os.environ, "ADMIN_TOKEN": TOKEN})
-    try:
-        wait_until_up()
-        yield
-    finally:
-        server.terminate()
-        server.wait()
-
-
-if __name__ == "__main__":
-    with running_server():
-        many_excavators()
-        merge_while_assigning()
-        many_accounts()
-        full_quarry()
-        for pieces, types in [(1000, 1), (1000, 10), (1000, 100), (500, 500), (100, 100), (50, 1)]:
-            quick_writes(pieces, types)
-        for to_neighbor in ["0.901, 1.099", "0.997, 1.003"]:
-            chained_dig(to_neighbor)
+with running_server():
+    quotas_of_the_quarry()
+    quota_of_a_skeleton()
+    lists_and_searches()
+    recheck_full_skeletons()
+    recheck_many_skeletons()
+    minimum_of_fragments()
+    for pieces, types in [(1000, 1), (1000, 10), (1000, 100), (499, 499), (100, 100), (50, 1)]:
+        quick_writes(pieces, types)
+    for to_neighbor in ["0.901, 1.099", "0.997, 1.003"]:
+        chained_dig(to_neighbor)

@@ -2,7 +2,7 @@
 """Times the built server's searches that go through every loose bone, and find nothing."""
 import itertools
 
-from full_quarry import expect, running_server, sql
+from harness import empty_quarry, expect, running_server, sql
 
 MAX_SEARCH_SECONDS = 10  # README.md promises this.
 
@@ -12,12 +12,19 @@ def add_ribs(prefix, count, side, is_broken, skeleton="null", element="null"):
               from generate_series(1, {count}) n""")
 
 
+def start_with_loose_ribs():
+    empty_quarry()
+    expect(204, "PUT", "/bone-types/rib", {"is_paired": True, "count": 200})
+    expect(201, "POST", "/skeletons", {"name": "A"})
+    add_ribs("LOOSE-", 49000, "left", True)
+
+
 def search(name):
     return expect(200, "GET", f"/skeletons/1/{name}", within=MAX_SEARCH_SECONDS)
 
 
 def fragments_of_unknown_side():
-    add_ribs("LOOSE-", 49000, "left", True)
+    start_with_loose_ribs()
     add_ribs("A-", 400, "unknown", True, 1, "n")
     assert search("exclusions") == {"items": []}
 
@@ -27,6 +34,7 @@ def fragments_of_unknown_side():
 
 # Every loose bone is alike, so one search finds a page at once, and the other has to try them all.
 def every_shape_of_a_full_skeleton():
+    start_with_loose_ribs()
     sql("update bone_type set name = repeat('r', 60)")  # Comparing two bones' types compares these.
     for side, is_broken in itertools.product(["left", "unknown"], [True, False]):
         sql(f"update bone set side = '{side}', is_broken = {is_broken} where skeleton_id is null")
@@ -44,7 +52,5 @@ def every_shape_of_a_full_skeleton():
 
 
 with running_server():
-    expect(204, "PUT", "/bone-types/rib", {"is_paired": True, "count": 200})
-    expect(201, "POST", "/skeletons", {"name": "A"})
     fragments_of_unknown_side()
     every_shape_of_a_full_skeleton()

@@ -4,7 +4,7 @@ import itertools
 
 from harness import empty_quarry, expect, running_server, sql
 
-MAX_SEARCH_SECONDS = 10  # README.md promises this.
+MAX_SEARCH_SECONDS = 10  # README.md says that this is tested.
 
 
 def add_ribs(prefix, count, side, is_broken, skeleton="null", element="null"):

@@ -130,6 +130,7 @@ def quick_writes(pieces, types):
     expect(204, "POST", "/skeletons/1000/merge", {"from": 3})
 
 
+# The owner asks that each request take under a second in a quarry of this size.
 def chained_dig(to_neighbor):
     print(f"200 types, each tied to the femur, and to a neighbor by {to_neighbor}")
 

@@ -12,7 +12,7 @@ TOKEN = "the-admin-token-for-this-script"
 MAX_WRITE_SECONDS = 6  # Other writes may have to wait for one.
 
 
-def call(method, path, body=None, token=TOKEN):
+def send(method, path, body, token):
     request = urllib.request.Request(
         os.environ["URL"] + path,
         method=method,
@@ -23,13 +23,20 @@ def call(method, path, body=None, token=TOKEN):
         reply = urllib.request.urlopen(request, timeout=300)
     except urllib.error.HTTPError as refusal:
         reply = refusal
-    return reply.status, json.loads(reply.read() or "null")
+    return reply.status, reply.read() or b"null"
 
 
+def call(method, path, body=None, token=TOKEN):
+    status, text = send(method, path, body, token)
+    return status, json.loads(text)
+
+
+# The clock stops at the reply's last byte. Parsing a large page is slow, and isn't the server's time.
 def expect(status, method, path, body=None, within=None):
     start = time.monotonic()
-    got, reply = call(method, path, body)
+    got, text = send(method, path, body, TOKEN)
     seconds = time.monotonic() - start
+    reply = json.loads(text)
     print(f"{seconds:6.2f} s  {got} {method} {path}", flush=True)
     assert got == status, reply
     if within or method != "GET":
